@@ -1,0 +1,44 @@
+// Deals units into groups of exact sizes. A draw depends only on its seed, its stage and its
+// number, so any draw can be dealt again without those before it.
+
+import random
+
+// Each stage has its own random numbers, so that a caller who uses one seed throughout doesn't get
+// a pilot draw as the real one.
+pub type Stage = pilot | real | comparison
+
+// `places` has one item for each unit, which is the index of a group.
+pub type Dealer { pub readonly sizes: List<Int>, pub readonly places: List<Size> }
+  claim has_sizes(@places, @sizes)
+
+// Whether each unit is in one of the groups, and each group has its size.
+pub spec fn has_sizes(groups: [Size], sizes: [Int]) -> Bool {
+  groups.size == sizes.sum()
+    and (every group in groups { group < sizes.size })
+    and every group in 0..sizes.size { groups.count_of(group) == sizes[group] }
+}
+
+pub fn Dealer.new(sizes: [Int]) -> Dealer {
+  require sizes.all(size => size >= 1)
+
+  claim result.sizes == sizes
+
+  var places = List<Size>()
+  for group, size in sizes {
+    invariant has_sizes(places, sizes[..group])
+
+    places.grow_by(size, group)
+  }
+
+  Dealer { sizes, places }
+}
+
+// Returns each unit's group. Every assignment with the right sizes is equally likely.
+pub fn Dealer.deal(self, seed: u64, stage: Stage, number: Size) -> List<Size> {
+  claim has_sizes(result, @sizes)
+
+  var rng = random.stream(seed, number * Stage.all.size + Int(stage))
+  var groups = copy @places
+  rng.shuffle(edit groups)
+  groups
+}
