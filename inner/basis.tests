@@ -1,0 +1,65 @@
+import random
+
+const sales = [3.0, 1.0, 4.0, 1.5, 9.0, 2.6]
+const area = [2.7, 1.8, 2.8, 1.0, 8.0, 4.5]
+
+fn scores_of(edit basis: Basis, values: [F64]) -> List<F64> {
+  :scores(scores) = basis.add(values) else panic("the measurement was set aside")
+  scores
+}
+
+test "scores are standardized and uncorrelated, even for near copies" (seed: u64) {
+  var rng = random.new(seed), basis = Basis(), earlier = List<List<F64>>()
+  common = List.filled_by(20, _ => rng.normal())
+  for _ in 0..6 {
+    scores = scores_of(edit basis, common.map(value => 50.0 + value + 1e-5 * rng.normal()))
+    expect math.sum(scores).is_near(0.0, 1e-12)
+    expect math.dot(scores, scores).is_near(19.0, 1e-12)
+    expect earlier.all(other => math.dot(scores, other).is_near(0.0, 1e-12))
+    earlier.push(scores)
+  }
+}
+
+test "the unit of measure doesn't matter, however large or small" {
+  scale = each(1e-300, 1e-9, 1e9, 1.9e307)
+  var plain = Basis(), scaled = Basis()
+  expected = scores_of(edit plain, sales)
+  for at, score in scores_of(edit scaled, sales.map(value => value * scale)) {
+    expect score.is_near(expected[at], 1e-14)
+  }
+}
+
+test "small differences between large values still count" {
+  var basis = Basis()
+  scores = scores_of(edit basis, [1e14, 1e14 + 1.0, 1e14 + 1.0])
+  expect scores[0].is_near(-2.0 / F64(3).sqrt(), 1e-14)
+}
+
+test "a measurement that differs only by rounding is constant" {
+  var basis = Basis()
+  expect basis.add([0.0, -0.0, 0.0]) == :constant
+  expect basis.add([7e300, 7e300, 7e300]) == :constant
+  expect basis.add([0.3, 0.1 + 0.2, 0.3]) == :constant
+}
+
+test "a copy, a conversion and a total are redundant" {
+  var basis = Basis()
+  _ = basis.add(sales)
+  expect basis.add(sales) == :redundant
+  expect basis.add(sales.map(value => 32.0 - 1.8 * value)) == :redundant
+  expect basis.add(area) is :scores(_)
+  expect basis.add(List.filled_by(6, at => sales[at] + area[at])) == :redundant
+}
+
+test "the last of a category's indicators is redundant" {
+  var basis = Basis()
+  expect basis.add([1.0, 0.0, 0.0, 1.0, 0.0]) is :scores(_)
+  expect basis.add([0.0, 1.0, 0.0, 0.0, 1.0]) is :scores(_)
+  expect basis.add([0.0, 0.0, 1.0, 0.0, 0.0]) == :redundant
+}
+
+test "five units have room for just four measurements" (seed: u64) {
+  var rng = random.new(seed), basis = Basis()
+  added = List.filled_by(9, _ => basis.add(List.filled_by(5, _ => rng.normal())))
+  expect added.count(each => each == :redundant) == 5
+}
