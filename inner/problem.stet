@@ -8,6 +8,10 @@ pub type Problem =
   | too_few_groups
   | empty_group(Int)
   | sizes_do_not_match(units: Int)
+  | empty_tier(Int)
+  | bad_keep(Int)
+  | unknown_measurement(Text)
+  | listed_twice(Text)
 
 pub Problem is Shown {
   fn text(self) -> Text {
@@ -20,6 +24,10 @@ pub Problem is Shown {
       :too_few_groups => "there have to be at least two groups"
       :empty_group(group) => "the size of group {group} has to be at least 1"
       :sizes_do_not_match(units) => "the group sizes have to add up to the {units} units"
+      :empty_tier(tier) => "tier {tier} has no measurements"
+      :bad_keep(tier) => "tier {tier} has to keep a share that's above 0 and at most 1"
+      :unknown_measurement(name) => "a tier lists {name}, which the roster doesn't have"
+      :listed_twice(name) => "the tiers list {name} more than once"
     }
   }
 }

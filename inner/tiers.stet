@@ -1,0 +1,73 @@
+// Works out which measurements each tier balances, and which are set aside.
+
+import ./basis { Basis }
+import ./metric { Metric }
+import ./problem { Problem }
+import ./roster { Roster, first_repeat }
+
+// A balance limit. Of the draws that pass the earlier tiers, this one keeps the share `keep` that's
+// best balanced on its measurements. So 0.1 keeps a tenth, and 1 keeps them all.
+pub data Tier { measurements: List<Text>, keep: F64 }
+
+// A redundant measurement is a linear combination of those listed before it, in any tier.
+pub type Reason = constant | redundant | in_no_tier
+
+pub data SetAside { measurement: Text, reason: Reason }
+
+pub SetAside is Shown {
+  fn text(self) -> Text {
+    match @reason {
+      :constant => "{@measurement} is the same for every unit"
+      :redundant => "{@measurement} follows from the measurements before it"
+      :in_no_tier => "{@measurement} isn't in any tier"
+    }
+  }
+}
+
+// There's one metric for each tier.
+pub data Measured { metrics: List<Metric>, set_aside: List<SetAside> }
+
+// Each tier measures only what the earlier tiers don't explain, so that no imbalance counts twice.
+// The roster has to have been checked.
+pub fn measure(roster: Roster, tiers: [Tier]) -> Measured fails Problem {
+  claim if succeeds { result.metrics.size == tiers.size }
+
+  check(tiers)
+
+  var basis = Basis(), metrics = List<Metric>(), set_aside = List<SetAside>()
+  for tier in tiers {
+    var used = List<Text>(), columns = List<List<F64>>()
+    for measurement in tier.measurements {
+      at = roster.measurements.find(measurement) else fail :unknown_measurement(measurement)
+      match basis.add(roster.units.map(unit => unit.values[at])) {
+        :scores(scores) => {
+          used.push(measurement)
+          columns.push(scores)
+        }
+        :constant => set_aside.push(SetAside { measurement, reason: :constant })
+        :redundant => set_aside.push(SetAside { measurement, reason: :redundant })
+      }
+    }
+
+    metrics.push(Metric(used, columns, roster.units.size))
+  }
+
+  for measurement in roster.measurements {
+    if not tiers.any(tier => tier.measurements.has(measurement)) {
+      set_aside.push(SetAside { measurement, reason: :in_no_tier })
+    }
+  }
+
+  Measured { metrics, set_aside }
+}
+
+fn check(tiers: [Tier]) fails Problem {
+  for index, tier in tiers {
+    if tier.measurements.is_empty() { fail :empty_tier(index) }
+    if not (0.0 < tier.keep <= 1.0) { fail :bad_keep(index) }
+  }
+
+  if first_repeat(tiers.flat_map(tier => tier.measurements)) is some(name) {
+    fail :listed_twice(name)
+  }
+}
