@@ -12,6 +12,7 @@ pub type Problem =
   | bad_keep(Int)
   | unknown_measurement(Text)
   | listed_twice(Text)
+  | pilot_too_small(needed: Int)
 
 pub Problem is Shown {
   fn text(self) -> Text {
@@ -28,6 +29,7 @@ pub Problem is Shown {
       :bad_keep(tier) => "tier {tier} has to keep a share that's above 0 and at most 1"
       :unknown_measurement(name) => "a tier lists {name}, which the roster doesn't have"
       :listed_twice(name) => "the tiers list {name} more than once"
+      :pilot_too_small(needed) => "these limits need pilot_draws of at least {needed}"
     }
   }
 }

@@ -1,0 +1,69 @@
+import ./inner/samples { roster_of, stores }
+import ./inner/textbook
+
+const two_tiers: List<Tier> = [
+  Tier { measurements: ["sales"], keep: 0.2 },
+  Tier { measurements: ["area", "staff"], keep: 0.5 },
+]
+
+test "thresholds on a large roster are the chi-squared quantiles" {
+  design = freeze(stores(120, 1), [60, 60], two_tiers, pilot_seed: 2)
+
+  // These are the 20% point for one degree of freedom, and the median for two.
+  expect design.limits[0].threshold.is_near(0.0642, 0.008)
+  expect design.limits[1].threshold.is_near(1.386, 0.15)
+  expect design.limits.map(limit => limit.kept) == [0.2, 0.5]
+}
+
+test "each tier keeps its share of the pilot draws that passed the one before" (seed: u64) {
+  roster = stores(30, seed)
+  design = freeze(roster, [12, 10, 8], two_tiers, seed, pilot_draws: 100)
+  var first = 0, both = 0
+  for number in 0..100 {
+    groups = design.dealer.deal(seed, :pilot, number)
+    sales = textbook.distance(roster, 1, groups, [12, 10, 8])
+    rest = textbook.distance(roster, 3, groups, [12, 10, 8]) - sales
+    if sales > design.limits[0].threshold { continue }
+    first += 1
+    if rest <= design.limits[1].threshold { both += 1 }
+  }
+
+  expect first == 20 and both == 10
+}
+
+test "draws that tie at a threshold are all kept" {
+  // Of the 70 assignments, 36 put two of the four towns in each group.
+  roster = roster_of([("town", [0.1, 0.1, 0.1, 0.1, 0.7, 0.7, 0.7, 0.7])])
+  design = freeze(roster, [4, 4], [Tier { measurements: ["town"], keep: 0.05 }], 3)
+  expect design.limits[0].kept.is_near(36.0 / 70.0, 0.02)
+}
+
+test "a pilot that's too small for its limits is refused" {
+  roster = stores(10, 1)
+  expect freeze(roster, [5, 5], two_tiers, 1, pilot_draws: each(0, 99)) fails :pilot_too_small(100)
+  expect freeze(roster, [5, 5], two_tiers, 1, pilot_draws: 100) succeeds
+
+  tiny = [Tier { measurements: ["sales"], keep: 1e-300 }]
+  expect freeze(roster, [5, 5], tiny, 1) fails :pilot_too_small(Int.max_value())
+}
+
+test "a design names what it uses and what it sets aside" {
+  roster =
+    roster_of([("open", [1.0, 1.0, 1.0]), ("feet", [3.0, 6.0, 12.0]), ("yards", [1.0, 2.0, 4.0])])
+  tiers = [
+    Tier { measurements: ["open", "feet"], keep: 0.5 },
+    Tier { measurements: ["yards"], keep: 1e-9 },
+  ]
+  design = freeze(roster, [1, 2], tiers, 1, pilot_draws: 100)
+  expect design.limits[0].measurements == ["feet"]
+  expect design.limits[1].measurements.is_empty() and design.limits[1].kept == 1.0
+  expect design.set_aside == [
+    SetAside { measurement: "open", reason: :constant },
+    SetAside { measurement: "yards", reason: :redundant },
+  ]
+}
+
+test "freeze checks the roster and the sizes" {
+  expect freeze(stores(10, 1), [5, 4], two_tiers, 1) fails :sizes_do_not_match(10)
+  expect freeze(roster_of([("x", [1.0, F64.nan()])]), [1, 1], [], 1) fails :not_finite("u1", "x")
+}
