@@ -3,10 +3,11 @@
 
 pub module
 
-import ./inner/dealer { Dealer }
+import ./inner/dealer { Dealer, has_sizes }
 import ./inner/limits
 import ./inner/problem
 import ./inner/roster as rosters
+import ./inner/search
 import ./inner/tiers as tiering
 
 pub type Unit = rosters.Unit
@@ -52,3 +53,84 @@ pub fn freeze(
 }
 
 pub fn Design.sizes(self) -> [Int] { @dealer.sizes }
+
+// The assignment that was accepted.
+pub data Trial {
+  // The index of each unit's group, in the roster's order.
+  groups: List<Size>,
+  // The ids in each group, in the roster's order.
+  members: List<List<Text>>,
+  // Its distance on each tier.
+  distances: List<F64>,
+  // How many draws failed before it.
+  rejected: Size,
+}
+
+pub type Outcome = assigned(Trial) | exhausted
+
+// Draws until an assignment passes every tier, and gives up after `budget` draws.
+pub fn Design.draw(self, seed: u64, budget: Size = 1_000_000) -> Outcome {
+  claim match result {
+    :assigned(trial) => trial.rejected < budget and trial.groups == @candidate(seed, trial.rejected)
+    :exhausted => true
+  }
+
+  claim match result {
+    :assigned(trial) => every number in 0..trial.rejected { not @accepts(@candidate(seed, number)) }
+    :exhausted => every number in 0..budget { not @accepts(@candidate(seed, number)) }
+  }
+
+  // No tier's threshold is exceeded, and no group is too large or too small.
+  claim if result is :assigned(trial) {
+    has_sizes(trial.groups, @sizes())
+      and trial.distances.size == @limits.size
+      and every tier, limit in @limits {
+        identical(trial.distances[tier], limit.distance(trial.groups, @sizes()))
+          and trial.distances[tier] <= limit.threshold
+      }
+  }
+
+  found = search.first_passing(@dealer, @limits, seed, :real, 0, budget) else return :exhausted
+  :assigned(Trial {
+    groups: found.groups,
+    members: members_of(@ids, found.groups, @sizes().size),
+    distances: @limits.map(limit => limit.distance(found.groups, @sizes())),
+    rejected: found.number,
+  })
+}
+
+// Returns one of the draws that `draw` tries for this seed, counting from 0, as for an audit.
+pub fn Design.candidate(self, seed: u64, number: Size) -> List<Size> {
+  @dealer.deal(seed, :real, number)
+}
+
+// Whether an assignment has the right group sizes and passes every tier.
+pub fn Design.accepts(self, groups: [Size]) -> Bool {
+  claim result
+    == (has_sizes(groups, @sizes())
+      and every limit in @limits { limit.distance(groups, @sizes()) <= limit.threshold })
+
+  @dealer.could_deal(groups) and search.passes(@limits, groups, @sizes())
+}
+
+fn members_of(ids: [Text], groups: [Size], group_count: Size) -> List<List<Text>> {
+  require groups.size == ids.size, groups.all(group => group < group_count)
+
+  claim result.size == group_count
+  claim every group, members in result { members.size == groups.count_of(group) }
+  claim every unit, id in ids { result[groups[unit]].has(id) }
+
+  var members = List.filled(group_count, List<Text>())
+  for unit, id in ids {
+    invariant members.size == group_count
+    invariant every group in 0..group_count {
+      members[group].size == groups[..unit].count_of(group)
+    }
+
+    invariant every earlier in 0..unit { members[groups[earlier]].has(ids[earlier]) }
+
+    members[groups[unit]].push(id)
+  }
+
+  members
+}

@@ -67,3 +67,66 @@ test "freeze checks the roster and the sizes" {
   expect freeze(stores(10, 1), [5, 4], two_tiers, 1) fails :sizes_do_not_match(10)
   expect freeze(roster_of([("x", [1.0, F64.nan()])]), [1, 1], [], 1) fails :not_finite("u1", "x")
 }
+
+fn trial_of(outcome: Outcome) -> Trial {
+  :assigned(trial) = outcome else panic("the budget ran out")
+  trial
+}
+
+// Applies the thresholds of a design on `two_tiers` to the textbook's distances.
+fn passes_by_the_book(design: Design, roster: Roster, groups: [Size]) -> Bool {
+  sales = textbook.distance(roster, 1, groups, design.sizes())
+  rest = textbook.distance(roster, 3, groups, design.sizes()) - sales
+  sales <= design.limits[0].threshold and rest <= design.limits[1].threshold
+}
+
+test "the result is the first draw that passes by the textbook's distance" (seed: u64) {
+  roster = stores(15, seed)
+  design = freeze(roster, [4, 6, 5], two_tiers, seed, pilot_draws: 100)
+  trial = trial_of(design.draw(seed))
+  expect trial.groups == design.candidate(seed, trial.rejected)
+  for number in 0..=trial.rejected {
+    expect passes_by_the_book(design, roster, design.candidate(seed, number))
+      == (number == trial.rejected)
+  }
+
+  expect trial.members.map(ids => ids.size) == [4, 6, 5]
+  for at, unit in roster.units { expect trial.members[trial.groups[at]].has(unit.id) }
+}
+
+test "a budget that's one draw short gives no assignment" (seed: u64) {
+  design = freeze(stores(16, 1), [8, 8], two_tiers, 2, pilot_draws: 100)
+  trial = trial_of(design.draw(seed))
+  expect design.draw(seed, budget: trial.rejected) is :exhausted
+  expect design.draw(seed, budget: 0) is :exhausted
+  expect trial_of(design.draw(seed, budget: trial.rejected + 1)).groups == trial.groups
+}
+
+test "with no tiers, the first draw is taken" {
+  design = freeze(stores(9, 1), [4, 5], [], 2)
+  expect trial_of(design.draw(3)).rejected == 0
+}
+
+test "the largest stores never all land in one half" {
+  sales = List.filled_by(16, at => if at < 4 { 900.0 + F64(at) } else { 100.0 + 7.0 * F64(at) })
+  design =
+    freeze(roster_of([("sales", sales)]), [8, 8], [Tier { measurements: ["sales"], keep: 0.25 }], 1)
+  for seed in 0..200 {
+    expect trial_of(design.draw(u64(seed))).groups[..4].sum() == 2
+  }
+}
+
+test "an assignment with the wrong shape isn't accepted" {
+  design = freeze(stores(4, 1), [1, 3], [Tier { measurements: ["sales"], keep: 1.0 }], 2)
+  expect design.accepts([1, 0, 1, 1])
+  expect not design.accepts([0, 0, 1, 1]) and not design.accepts([0, 1, 1, 2])
+  expect not design.accepts([0, 1, 1]) and not design.accepts([0, 1, 1, 1, 1])
+}
+
+test "swapping two equal groups never changes the verdict, so neither is favored" (seed: u64) {
+  design = freeze(stores(8, seed), [4, 4], two_tiers, seed, pilot_draws: 200)
+  for number in 0..200 {
+    groups = design.candidate(seed, number)
+    expect design.accepts(groups) == design.accepts(groups.map(group => Size(1 - group)))
+  }
+}

@@ -42,3 +42,19 @@ pub fn Dealer.deal(self, seed: u64, stage: Stage, number: Size) -> List<Size> {
   rng.shuffle(edit groups)
   groups
 }
+
+pub fn Dealer.could_deal(self, groups: [Size]) -> Bool {
+  claim result == has_sizes(groups, @sizes)
+
+  if groups.size != @places.size or groups.any(group => group >= @sizes.size) { return false }
+
+  var counts = List.filled(@sizes.size, 0)
+  for unit, group in groups {
+    invariant counts.size == @sizes.size
+    invariant every each in 0..counts.size { counts[each] == groups[..unit].count_of(each) }
+
+    counts[group] += 1
+  }
+
+  counts == @sizes
+}
