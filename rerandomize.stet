@@ -54,6 +54,32 @@ pub fn freeze(
 
 pub fn Design.sizes(self) -> [Int] { @dealer.sizes }
 
+// How to make the comparison draws. None of this affects the assignment.
+pub data Comparing {
+  draws: Size = 1000,
+  // The most draws to try in all, counting those that fail.
+  budget: Size = 10_000_000,
+}
+
+// What else the design could have drawn.
+pub data Comparison {
+  // Assignments that pass, drawn independently of the real one, as a randomization test needs.
+  draws: List<List<Size>>,
+  // How many draws it took to find them.
+  tried: Size,
+}
+
+// Makes the comparison draws without the real one, so that you can judge the limits, and choose
+// others, before anyone has seen an assignment.
+pub fn Design.compare(self, seed: u64, comparing: Comparing = Comparing {}) -> Comparison {
+  claim every groups in result.draws { @accepts(groups) }
+  claim result.draws.size == comparing.draws
+    or (result.draws.size < comparing.draws and result.tried == comparing.budget)
+
+  sample = search.sample(@dealer, @limits, seed, comparing.draws, comparing.budget)
+  Comparison { draws: sample.draws, tried: sample.tried }
+}
+
 // The assignment that was accepted.
 pub data Trial {
   // The index of each unit's group, in the roster's order.
@@ -64,12 +90,18 @@ pub data Trial {
   distances: List<F64>,
   // How many draws failed before it.
   rejected: Size,
+  comparison: Comparison,
 }
 
 pub type Outcome = assigned(Trial) | exhausted
 
 // Draws until an assignment passes every tier, and gives up after `budget` draws.
-pub fn Design.draw(self, seed: u64, budget: Size = 1_000_000) -> Outcome {
+pub fn Design.draw(
+  self,
+  seed: u64,
+  budget: Size = 1_000_000,
+  comparing: Comparing = Comparing {},
+) -> Outcome {
   claim match result {
     :assigned(trial) => trial.rejected < budget and trial.groups == @candidate(seed, trial.rejected)
     :exhausted => true
@@ -90,12 +122,17 @@ pub fn Design.draw(self, seed: u64, budget: Size = 1_000_000) -> Outcome {
       }
   }
 
+  claim if result is :assigned(trial) {
+    every groups in trial.comparison.draws { @accepts(groups) }
+  }
+
   found = search.first_passing(@dealer, @limits, seed, :real, 0, budget) else return :exhausted
   :assigned(Trial {
     groups: found.groups,
     members: members_of(@ids, found.groups, @sizes().size),
     distances: @limits.map(limit => limit.distance(found.groups, @sizes())),
     rejected: found.number,
+    comparison: @compare(seed, comparing),
   })
 }
 

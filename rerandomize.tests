@@ -68,6 +68,8 @@ test "freeze checks the roster and the sizes" {
   expect freeze(roster_of([("x", [1.0, F64.nan()])]), [1, 1], [], 1) fails :not_finite("u1", "x")
 }
 
+const no_comparisons = Comparing { draws: 0 }
+
 fn trial_of(outcome: Outcome) -> Trial {
   :assigned(trial) = outcome else panic("the budget ran out")
   trial
@@ -83,7 +85,7 @@ fn passes_by_the_book(design: Design, roster: Roster, groups: [Size]) -> Bool {
 test "the result is the first draw that passes by the textbook's distance" (seed: u64) {
   roster = stores(15, seed)
   design = freeze(roster, [4, 6, 5], two_tiers, seed, pilot_draws: 100)
-  trial = trial_of(design.draw(seed))
+  trial = trial_of(design.draw(seed, comparing: no_comparisons))
   expect trial.groups == design.candidate(seed, trial.rejected)
   for number in 0..=trial.rejected {
     expect passes_by_the_book(design, roster, design.candidate(seed, number))
@@ -96,10 +98,11 @@ test "the result is the first draw that passes by the textbook's distance" (seed
 
 test "a budget that's one draw short gives no assignment" (seed: u64) {
   design = freeze(stores(16, 1), [8, 8], two_tiers, 2, pilot_draws: 100)
-  trial = trial_of(design.draw(seed))
+  trial = trial_of(design.draw(seed, comparing: no_comparisons))
   expect design.draw(seed, budget: trial.rejected) is :exhausted
   expect design.draw(seed, budget: 0) is :exhausted
-  expect trial_of(design.draw(seed, budget: trial.rejected + 1)).groups == trial.groups
+  expect trial_of(design.draw(seed, budget: trial.rejected + 1, comparing: no_comparisons)).groups
+    == trial.groups
 }
 
 test "with no tiers, the first draw is taken" {
@@ -112,7 +115,7 @@ test "the largest stores never all land in one half" {
   design =
     freeze(roster_of([("sales", sales)]), [8, 8], [Tier { measurements: ["sales"], keep: 0.25 }], 1)
   for seed in 0..200 {
-    expect trial_of(design.draw(u64(seed))).groups[..4].sum() == 2
+    expect trial_of(design.draw(u64(seed), comparing: no_comparisons)).groups[..4].sum() == 2
   }
 }
 
@@ -128,5 +131,43 @@ test "swapping two equal groups never changes the verdict, so neither is favored
   for number in 0..200 {
     groups = design.candidate(seed, number)
     expect design.accepts(groups) == design.accepts(groups.map(group => Size(1 - group)))
+  }
+}
+
+test "comparison draws pass the same limits, and don't change the assignment" (seed: u64) {
+  roster = stores(40, seed)
+  design = freeze(roster, [10, 14, 16], two_tiers, seed, pilot_draws: 100)
+  trial = trial_of(design.draw(seed, comparing: Comparing { draws: 10 }))
+  expect trial.groups == trial_of(design.draw(seed, comparing: no_comparisons)).groups
+  expect trial.comparison == design.compare(seed, Comparing { draws: 10 })
+  expect trial.comparison.draws.size == 10 and not trial.comparison.draws.has(trial.groups)
+  expect trial.comparison.draws.all(groups => passes_by_the_book(design, roster, groups))
+}
+
+test "comparison draws stop at their own budget, and the assignment stands" {
+  design = freeze(stores(20, 1), [10, 10], two_tiers, 2, pilot_draws: 500)
+  full = design.compare(3, Comparing { draws: 20 })
+  short =
+    trial_of(design.draw(3, comparing: Comparing { draws: 20, budget: full.tried - 1 })).comparison
+  expect short.draws == full.draws[..19] and short.tried == full.tried - 1
+}
+
+test "real and comparison draws are both even over the assignments that pass" {
+  roster = stores(7, 5)
+  design = freeze(roster, [3, 4], two_tiers, 1)
+  var passing = Set<List<Size>>()
+  for bits in 0..128 {
+    groups = List.filled_by(7, unit => Size((bits >> unit) & 1))
+    if groups.sum() == 4 and passes_by_the_book(design, roster, groups) { passing.add(groups) }
+  }
+
+  count = 1000 * passing.size
+  real = List.filled_by(
+    count,
+    seed => trial_of(design.draw(u64(seed), comparing: no_comparisons)).groups,
+  )
+  for draws in [real, design.compare(1, Comparing { draws: count }).draws] {
+    expect passing.size >= 3 and Set.of(draws) == passing
+    for groups in passing { expect 880 <= draws.count(each => each == groups) <= 1120 }
   }
 }

@@ -1,6 +1,6 @@
 // Redraws until an assignment passes.
 
-import ./dealer { Dealer, Stage }
+import ./dealer { Dealer, Stage, has_sizes }
 import ./limits { Limit }
 
 pub fn passes(limits: [Limit], groups: [Size], sizes: [Int]) -> Bool {
@@ -34,4 +34,33 @@ pub fn first_passing(
   }
 
   none
+}
+
+// `tried` counts the draws that it took to find them.
+pub data Sample { draws: List<List<Size>>, tried: Size }
+
+// Returns the first `wanted` comparison draws that pass, or as many as the budget allows. Repeats
+// stay in, so that they're a fair sample of what the real draw could have been.
+pub fn sample(dealer: Dealer, limits: [Limit], seed: u64, wanted: Size, budget: Size) -> Sample {
+  claim every groups in result.draws {
+    has_sizes(groups, dealer.sizes) and passes(limits, groups, dealer.sizes)
+  }
+
+  claim result.draws.size <= wanted and result.tried <= budget
+  claim result.draws.size == wanted or result.tried == budget
+
+  var draws = List<List<Size>>(), tried: Size = 0
+  while draws.size < wanted {
+    invariant draws.size <= wanted and tried <= budget
+    invariant every groups in draws {
+      has_sizes(groups, dealer.sizes) and passes(limits, groups, dealer.sizes)
+    }
+
+    found = first_passing(dealer, limits, seed, :comparison, tried, budget)
+      else return Sample { draws, tried: budget }
+    tried = found.number + 1
+    draws.push(found.groups)
+  }
+
+  Sample { draws, tried }
 }
