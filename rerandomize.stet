@@ -3,6 +3,7 @@
 
 pub module
 
+import ./inner/chance
 import ./inner/dealer { Dealer, has_sizes }
 import ./inner/limits
 import ./inner/problem
@@ -16,6 +17,8 @@ pub type Tier = tiering.Tier
 pub type SetAside = tiering.SetAside
 pub type Reason = tiering.Reason
 pub type Limit = limits.Limit
+pub type NearlyAlways = chance.NearlyAlways
+pub type Pair = chance.Pair
 pub type Problem = problem.Problem
 
 // A roster with its group sizes and thresholds. Only `freeze` makes one, and nothing changes it.
@@ -59,6 +62,7 @@ pub data Comparing {
   draws: Size = 1000,
   // The most draws to try in all, counting those that fail.
   budget: Size = 10_000_000,
+  nearly_always: NearlyAlways = 0.9,
 }
 
 // What else the design could have drawn.
@@ -67,6 +71,8 @@ pub data Comparison {
   draws: List<List<Size>>,
   // How many draws it took to find them.
   tried: Size,
+  // The pairs that nearly always land together in them, in the roster's order.
+  together: List<Pair>,
 }
 
 // Makes the comparison draws without the real one, so that you can judge the limits, and choose
@@ -77,7 +83,8 @@ pub fn Design.compare(self, seed: u64, comparing: Comparing = Comparing {}) -> C
     or (result.draws.size < comparing.draws and result.tried == comparing.budget)
 
   sample = search.sample(@dealer, @limits, seed, comparing.draws, comparing.budget)
-  Comparison { draws: sample.draws, tried: sample.tried }
+  together = chance.joined_pairs(sample.draws, @ids, @sizes(), comparing.nearly_always)
+  Comparison { draws: sample.draws, tried: sample.tried, together }
 }
 
 // The assignment that was accepted.

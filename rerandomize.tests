@@ -171,3 +171,32 @@ test "real and comparison draws are both even over the assignments that pass" {
     for groups in passing { expect 880 <= draws.count(each => each == groups) <= 1120 }
   }
 }
+
+// It takes both of the 50s to offset the 100.
+fn lopsided_design() -> Design {
+  sales = [100.0, 50.0, 50.0] + List.filled_by(13, at => F64(at) / 10.0)
+  freeze(roster_of([("sales", sales)]), [8, 8], [Tier { measurements: ["sales"], keep: 0.2 }], 1)
+}
+
+test "a pair that the limits force together is reported" {
+  expect lopsided_design().compare(2).together == [Pair { first: "u1", second: "u2", share: 1.0 }]
+}
+
+test "the pairs are just those that reach the share that's asked for" {
+  nearly_always = each(0.65, 0.75, 0.9)
+  comparison = freeze(stores(10, 3), [5, 5], two_tiers, 1).compare(2, Comparing { nearly_always })
+  var expected = List<Pair>()
+  for a in 0..10 {
+    for b in a + 1..10 {
+      share = F64(comparison.draws.count(groups => groups[a] == groups[b])) / 1000.0
+      if share >= nearly_always { expected.push(Pair { first: "u{a}", second: "u{b}", share }) }
+    }
+  }
+
+  expect comparison.together == expected
+  expect nearly_always > 0.7 or not expected.is_empty()
+}
+
+test "pairs that only the group sizes keep together aren't reported" {
+  expect freeze(stores(100, 1), [95, 5], [], 1).compare(2).together.is_empty()
+}
