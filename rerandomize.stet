@@ -19,6 +19,7 @@ pub type Reason = tiering.Reason
 pub type Limit = limits.Limit
 pub type NearlyAlways = chance.NearlyAlways
 pub type Pair = chance.Pair
+pub type Warning = chance.Warning
 pub type Problem = problem.Problem
 
 // A roster with its group sizes and thresholds. Only `freeze` makes one, and nothing changes it.
@@ -63,6 +64,8 @@ pub data Comparing {
   // The most draws to try in all, counting those that fail.
   budget: Size = 10_000_000,
   nearly_always: NearlyAlways = 0.9,
+  // Fewer different assignments than this get a warning.
+  least_distinct: Size = 100,
 }
 
 // What else the design could have drawn.
@@ -73,6 +76,7 @@ pub data Comparison {
   tried: Size,
   // The pairs that nearly always land together in them, in the roster's order.
   together: List<Pair>,
+  warnings: List<Warning>,
 }
 
 // Makes the comparison draws without the real one, so that you can judge the limits, and choose
@@ -82,9 +86,32 @@ pub fn Design.compare(self, seed: u64, comparing: Comparing = Comparing {}) -> C
   claim result.draws.size == comparing.draws
     or (result.draws.size < comparing.draws and result.tried == comparing.budget)
 
-  sample = search.sample(@dealer, @limits, seed, comparing.draws, comparing.budget)
-  together = chance.joined_pairs(sample.draws, @ids, @sizes(), comparing.nearly_always)
-  Comparison { draws: sample.draws, tried: sample.tried, together }
+  claim result.together.is_empty() or not result.warnings.is_empty()
+  claim result.draws.size == comparing.draws or not result.warnings.is_empty()
+
+  search.Sample { draws, tried } =
+    search.sample(@dealer, @limits, seed, comparing.draws, comparing.budget)
+  together = chance.joined_pairs(draws, @ids, @sizes(), comparing.nearly_always)
+
+  var warnings = List<Warning>()
+  for tier, limit in @limits {
+    if limit.is_idle() { warnings.push(:idle_tier(tier)) }
+  }
+
+  can_judge =
+    chance.can_judge(draws.size, @sizes(), comparing.nearly_always, comparing.least_distinct)
+  if draws.size < comparing.draws or not can_judge {
+    warnings.push(:too_few_comparisons(draws.size))
+  }
+
+  if chance.few_assignments(draws, comparing.least_distinct) is some(distinct) {
+    warnings.push(:few_assignments(distinct))
+  }
+
+  if not together.is_empty() { warnings.push(:joined_pairs(together.size)) }
+  warnings.append(chance.fixed_units(draws, @ids, @sizes(), comparing.nearly_always))
+
+  Comparison { draws, tried, together, warnings }
 }
 
 // The assignment that was accepted.
@@ -100,7 +127,16 @@ pub data Trial {
   comparison: Comparison,
 }
 
-pub type Outcome = assigned(Trial) | exhausted
+// A trial that's `warned` passes every tier too, but its comparison has warnings. It's a case of
+// its own so that a caller can't overlook them.
+pub type Outcome = assigned(Trial) | warned(Trial) | exhausted
+
+pub spec fn Outcome.trial(self) -> Trial? {
+  match self {
+    :assigned(trial) | :warned(trial) => trial
+    :exhausted => none
+  }
+}
 
 // Draws until an assignment passes every tier, and gives up after `budget` draws.
 pub fn Design.draw(
@@ -109,18 +145,18 @@ pub fn Design.draw(
   budget: Size = 1_000_000,
   comparing: Comparing = Comparing {},
 ) -> Outcome {
-  claim match result {
-    :assigned(trial) => trial.rejected < budget and trial.groups == @candidate(seed, trial.rejected)
-    :exhausted => true
+  claim if result.trial() is some(trial) {
+    trial.rejected < budget
+      and trial.groups == @candidate(seed, trial.rejected)
+      and @accepts(trial.groups)
   }
 
-  claim match result {
-    :assigned(trial) => every number in 0..trial.rejected { not @accepts(@candidate(seed, number)) }
-    :exhausted => every number in 0..budget { not @accepts(@candidate(seed, number)) }
+  claim every number in 0..(result.trial()?.rejected else budget) {
+    not @accepts(@candidate(seed, number))
   }
 
   // No tier's threshold is exceeded, and no group is too large or too small.
-  claim if result is :assigned(trial) {
+  claim if result.trial() is some(trial) {
     has_sizes(trial.groups, @sizes())
       and trial.distances.size == @limits.size
       and every tier, limit in @limits {
@@ -129,18 +165,35 @@ pub fn Design.draw(
       }
   }
 
-  claim if result is :assigned(trial) {
+  claim if result.trial() is some(trial) {
     every groups in trial.comparison.draws { @accepts(groups) }
   }
 
+  // The lists of ids say the same as `groups`.
+  claim if result.trial() is some(trial) {
+    trial.members.size == @sizes().size
+      and (every group, ids in trial.members { ids.size == @sizes()[group] })
+      and every unit, id in @ids { trial.members[trial.groups[unit]].has(id) }
+  }
+
+  claim match result {
+    :assigned(trial) => trial.comparison.warnings.is_empty()
+      and trial.comparison.together.is_empty()
+      and trial.comparison.draws.size == comparing.draws
+    :warned(trial) => not trial.comparison.warnings.is_empty()
+    :exhausted => true
+  }
+
   found = search.first_passing(@dealer, @limits, seed, :real, 0, budget) else return :exhausted
-  :assigned(Trial {
+  trial = Trial {
     groups: found.groups,
     members: members_of(@ids, found.groups, @sizes().size),
     distances: @limits.map(limit => limit.distance(found.groups, @sizes())),
     rejected: found.number,
     comparison: @compare(seed, comparing),
-  })
+  }
+
+  if trial.comparison.warnings.is_empty() { :assigned(trial) } else { :warned(trial) }
 }
 
 // Returns one of the draws that `draw` tries for this seed, counting from 0, as for an audit.

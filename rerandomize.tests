@@ -71,8 +71,10 @@ test "freeze checks the roster and the sizes" {
 const no_comparisons = Comparing { draws: 0 }
 
 fn trial_of(outcome: Outcome) -> Trial {
-  :assigned(trial) = outcome else panic("the budget ran out")
-  trial
+  match outcome {
+    :assigned(trial) | :warned(trial) => trial
+    :exhausted => panic("the budget ran out")
+  }
 }
 
 // Applies the thresholds of a design on `two_tiers` to the textbook's distances.
@@ -199,4 +201,51 @@ test "the pairs are just those that reach the share that's asked for" {
 
 test "pairs that only the group sizes keep together aren't reported" {
   expect freeze(stores(100, 1), [95, 5], [], 1).compare(2).together.is_empty()
+}
+
+test "a roomy design has no warnings" {
+  expect freeze(stores(40, 1), [20, 20], two_tiers, 1, pilot_draws: 1000).draw(2) is :assigned(_)
+}
+
+test "a joined pair comes with a warning that the caller has to match" {
+  expect lopsided_design().draw(2) is :warned(trial)
+    and trial.comparison.warnings == [:joined_pairs(1)]
+}
+
+test "an outlier that only the larger group can absorb is warned of" {
+  sales = List.filled_by(29, at => F64(at)) + [5000.0]
+  tiers = [Tier { measurements: ["sales"], keep: 0.5 }]
+  design = freeze(roster_of([("sales", sales)]), [10, 20], tiers, 1)
+  expect design.compare(2).warnings == [:fixed_unit("u29", 1, 1.0)]
+}
+
+test "limits that leave few assignments are warned of" {
+  // Just 36 assignments put two of the four towns in each group.
+  roster = roster_of([("town", [1.0, 1.0, 1.0, 1.0, 0.0, 0.0, 0.0, 0.0])])
+  design = freeze(roster, [4, 4], [Tier { measurements: ["town"], keep: 0.1 }], 1)
+  expect design.compare(2, Comparing { least_distinct: 37 }).warnings == [:few_assignments(36)]
+  expect design.compare(2, Comparing { least_distinct: 36 }).warnings.is_empty()
+}
+
+test "too few comparison draws never pass for a clean result" {
+  design = freeze(stores(40, 1), [20, 20], [], 1)
+  draws = each(0, 1, 50, 199)
+  expect design.compare(2, Comparing { draws }).warnings == [:too_few_comparisons(draws)]
+  expect design.compare(2, Comparing { budget: 999 }).warnings == [:too_few_comparisons(999)]
+  expect design.compare(2, Comparing { draws: 200 }).warnings.is_empty()
+}
+
+test "sizes too uneven for the comparison draws to judge are warned of" {
+  expect freeze(stores(300, 1), [299, 1], [], 1).compare(2).warnings == [:too_few_comparisons(1000)]
+}
+
+test "a tier with so many measurements that every draw ties is warned of" {
+  tiers = [Tier { measurements: ["sales", "area", "staff"], keep: 0.1 }]
+  design = freeze(stores(4, 1), [2, 2], tiers, 1, pilot_draws: 200)
+  expect design.compare(2).warnings == [:idle_tier(0), :few_assignments(6)]
+}
+
+test "a tier that was asked to keep everything isn't idle" {
+  design = freeze(stores(40, 1), [20, 20], [Tier { measurements: ["sales"], keep: 1.0 }], 1, 100)
+  expect design.compare(2).warnings.is_empty()
 }

@@ -11,6 +11,28 @@ pub type NearlyAlways = F64 where 0.5 < it <= 1.0
 // Two units' ids, and the share of the comparison draws that put them in the same group.
 pub data Pair { first: Text, second: Text, share: F64 }
 
+pub type Warning =
+  | joined_pairs(count: Int)
+  | fixed_unit(unit: Text, group: Int, share: F64)
+  | few_assignments(distinct: Int)
+  | too_few_comparisons(found: Int)
+  | idle_tier(Int)
+
+pub Warning is Shown {
+  fn text(self) -> Text {
+    match self {
+      :joined_pairs(count) => "{count.with_noun("pair is", "pairs are")} nearly always together"
+      :fixed_unit(unit, group, share) =>
+        "{unit} is in group {group} in {(100.0 * share).to_fixed(1)}% of the comparison draws"
+      :few_assignments(distinct) =>
+        "the comparison draws hold only {distinct.with_noun("assignment", "different assignments")}"
+      :too_few_comparisons(found) =>
+        "too few comparison draws ({found}) to judge how much chance is left"
+      :idle_tier(tier) => "tier {tier} rejected no pilot draw, so it does little or nothing"
+    }
+  }
+}
+
 // Returns the pairs that nearly always land together, more often than the group sizes explain.
 pub fn joined_pairs(
   draws: [List<Size>],
@@ -24,6 +46,68 @@ pub fn joined_pairs(
     second: ids[tally.second],
     share: F64(tally.count) / F64(draws.size),
   })
+}
+
+// Returns a warning for each unit that nearly always gets one group, more often than that group's
+// size explains. That can happen to an outlier which only the largest group can absorb.
+pub fn fixed_units(
+  draws: [List<Size>],
+  ids: [Text],
+  sizes: [Int],
+  nearly_always: NearlyAlways,
+) -> List<Warning> {
+  // Nearly always is more than half the time, so Boyer and Moore's vote finds the only candidate.
+  var leaders = List.filled(ids.size, Size(0)), leads = List.filled(ids.size, 0)
+  for groups in draws {
+    for unit, group in groups {
+      if leads[unit] == 0 { leaders[unit] = group }
+      leads[unit] += if leaders[unit] == group { 1 } else { -1 }
+    }
+  }
+
+  var counts = List.filled(ids.size, 0)
+  for groups in draws {
+    for unit, group in groups { counts[unit] += Int(group == leaders[unit]) }
+  }
+
+  cutoffs = group_cutoffs(draws.size, sizes, nearly_always)
+  var warnings = List<Warning>()
+  for unit, group in leaders {
+    if cutoffs[group] is some(least) and counts[unit] >= least {
+      warnings.push(:fixed_unit(ids[unit], group, F64(counts[unit]) / F64(draws.size)))
+    }
+  }
+
+  warnings
+}
+
+// Returns the number of different assignments, if it's under `least` and the draws keep repeating
+// them. A short sample of a large set has few assignments too, but no repeats.
+pub fn few_assignments(draws: [List<Size>], least: Size) -> Int? {
+  var seen = Set<[Size]>()
+  for groups in draws {
+    seen.add(groups)
+    if seen.size >= least { return none }
+  }
+
+  if 0 < seen.size <= draws.size / 2 { seen.size } else { none }
+}
+
+// Whether this many draws are enough for each of the other warnings to be possible.
+pub fn can_judge(
+  draws: Size,
+  sizes: [Int],
+  nearly_always: NearlyAlways,
+  least_distinct: Size,
+) -> Bool {
+  draws / 2 >= least_distinct
+    and pair_cutoff(draws, sizes, nearly_always) is not none
+    and group_cutoffs(draws, sizes, nearly_always).all(least => least is not none)
+}
+
+fn group_cutoffs(draws: Size, sizes: [Int], nearly_always: NearlyAlways) -> List<Size?> {
+  units = F64(sizes.sum())
+  sizes.map(size => cutoff(draws, F64(size) / units, units * F64(sizes.size), nearly_always))
 }
 
 fn pair_cutoff(draws: Size, sizes: [Int], nearly_always: NearlyAlways) -> Size? {

@@ -25,6 +25,10 @@ pub type Limit {
 
 pub fn Limit.distance(self, groups: [Size], sizes: [Int]) -> F64 { @metric.distance(groups, sizes) }
 
+// Whether the tier was meant to reject draws, but couldn't tell the pilot's apart. That happens if
+// its measurements were all set aside, or are so many that every assignment has the same distance.
+pub fn Limit.is_idle(self) -> Bool { @kept == 1.0 and @threshold.is_finite() }
+
 // Each threshold comes from the pilot draws that passed the earlier tiers. So some assignment
 // always passes them all, which separate thresholds couldn't promise on a small roster.
 pub fn from_pilot(
