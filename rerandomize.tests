@@ -249,3 +249,35 @@ test "a tier that was asked to keep everything isn't idle" {
   design = freeze(stores(40, 1), [20, 20], [Tier { measurements: ["sales"], keep: 1.0 }], 1, 100)
   expect design.compare(2).warnings.is_empty()
 }
+
+type Cell = F64 where it.is_finite()
+
+test "on any finite values, some draw passes and every measurement is accounted for" (
+  rows: [[Cell; 3]; 5],
+  seed: u64,
+) {
+  units = List.filled_by(5, at => Unit { id: "u{at}", values: rows[at].map(cell => F64(cell)) })
+  roster = Roster { measurements: ["sales", "area", "staff"], units }
+  design = freeze(roster, [2, 3], two_tiers, seed, pilot_draws: 100)
+
+  used = design.limits.flat_map(limit => limit.measurements)
+  expect (used + design.set_aside.map(each => each.measurement)).sorted()
+    == ["area", "sales", "staff"]
+
+  trial = trial_of(design.draw(seed, budget: 1000, comparing: no_comparisons))
+  expect trial.distances.all(distance => distance.is_finite() and distance >= 0.0)
+}
+
+test "the extremes of a float are measured like any other values" {
+  values = [F64.max_value(), -F64.max_value(), 5e-324, 0.0, F64.max_value(), -F64.max_value()]
+  roster = roster_of([("huge", values), ("tiny", [5e-324, 0.0, 0.0, 0.0, 0.0, 5e-324])])
+  design = freeze(roster, [2, 4], [Tier { measurements: ["huge", "tiny"], keep: 0.5 }], 1, 100)
+  expect design.set_aside.is_empty()
+
+  same = roster_of([
+    ("huge", [1.0, -1.0, 0.0, 0.0, 1.0, -1.0]),
+    ("tiny", [1.0, 0.0, 0.0, 0.0, 0.0, 1.0]),
+  ])
+  expected = textbook.distance(same, 2, [0, 1, 1, 1, 0, 1], [2, 4])
+  expect design.limits[0].distance([0, 1, 1, 1, 0, 1], [2, 4]).is_near(expected, 1e-12)
+}
