@@ -23,6 +23,7 @@ pub type Limit {
   metric: Metric,
 }
 
+// `groups` has to be an assignment of the whole roster, with these sizes.
 pub fn Limit.distance(self, groups: [Size], sizes: [Int]) -> F64 { @metric.distance(groups, sizes) }
 
 // Whether the tier was meant to reject draws, but couldn't tell the pilot's apart. That happens if

@@ -21,6 +21,8 @@ pub fn Metric.new(take measurements: List<Text>, columns: [List<F64>], units: Si
 // group's size, added up over the groups. For two groups that's Morgan and Rubin's M.
 pub fn Metric.distance(self, groups: [Size], sizes: [Int]) -> F64 {
   width = @measurements.size
+  if groups.size * width != @scores.size { panic("an assignment needs one group for each unit") }
+
   var totals = List.filled(sizes.size * width, 0.0)
   for unit, group in groups {
     add_row(edit totals[group * width..][..width], @scores[unit * width..][..width])
