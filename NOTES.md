@@ -4,7 +4,7 @@
 - **What form do the user's random numbers take?** Two 64-bit seeds, one for the pilot and one for the real draw, so that both can be published and the draw replayed. The package has no randomness of its own.
 - **What is a balance limit?** The share of draws that a tier keeps, out of those that passed the tiers before it. The pilot turns that share into a threshold on the distance.
 - **Which budget withholds the assignment?** The real draw's. Comparison draws have a budget of their own, and running out of that gives a warning, since throwing away a fair assignment would invite a second try.
-- **How much lost chance is too much?** The spec gives no numbers. README.md lists the ones chosen, and a caller can change them.
+- **How much lost chance is too much?** The spec gives no numbers. README.md lists the ones chosen, and a caller can change them. Pairs that are nearly always apart aren't reported, since the spec doesn't ask, and splitting up the largest units is what the limits are for.
 
 ## Rules that must always hold
 1. Every unit is in one group, and every group has exactly the size that I asked for.
@@ -13,4 +13,18 @@
 4. If my budget runs out I get no assignment, and never the best of the failures.
 5. A constant or redundant measurement is named, and has no effect on which draws pass.
 6. Comparison draws meet the same sizes and thresholds as my real draw, and asking for them doesn't change it.
-7. If the limits nearly always put two units together, I'm told.
+7. If the limits nearly always put two units together, I'm told, or else I'm warned that the comparison draws are too few to tell.
+
+## Other rules
+- There have to be two or more groups, of at least one unit each, whose sizes add up to the roster.
+- Ids and measurement names have to be unique, compared exactly. A value that's missing or infinite is refused, even in a measurement that's in no tier.
+- A tier needs at least one measurement and a `keep` above 0 and at most 1. A measurement may be listed only once in all the tiers.
+- No tiers at all gives plain randomization. A `keep` of 1 gives an infinite threshold, and a tier whose measurements were all set aside passes every draw.
+- A pilot is refused unless about 10 of its draws should pass every tier. The refusal says how many are needed.
+- A threshold is the distance of the last pilot draw that's kept, with 1e-9 added to its square root so that rounding can't split a tie.
+- A measurement is constant if its values differ only in their last two or three bits, and redundant if earlier ones explain all but 1e-7 of its standard deviation. So a total that was rounded, as to cents, usually counts as a measurement of its own.
+- The pilot, the real draw and the comparison draws use separate random numbers, even if they're given one seed.
+- Comparison draws may repeat each other or the real assignment. Two assignments that only swap equal groups count as different.
+- A pair or a unit is reported only if, with no limits, luck would take any of them that far at most 1% of the time.
+- Comparison draws are too few to judge if there are under twice `least_distinct`, or if even a pair or a unit that never varied wouldn't be reported.
+- `nearly_always` has to be above 0.5 and at most 1.

@@ -1,3 +1,75 @@
 # rerandomize
 
-Randomizes a known roster into groups, accepting only assignments that pass balance limits fixed in advance.
+Randomizes a known roster into groups, and redraws until the groups balance. One unlucky draw can put all the largest stores in the same half of a trial. This package fixes balance limits in advance, takes the first draw that passes them, and warns you if they leave too little to chance. The method is Morgan and Rubin's rerandomization, with tiers.
+
+Add it with `stet add PATH/TO/THIS/FOLDER trials/rerandomize`. It uses no files, clock or randomness of its own, so the same roster, in the same order, with the same seeds, gives the same trial.
+
+```stet
+import trials/rerandomize { Roster, Tier, Unit }
+
+fn main() {
+  units = List.filled_by(40, n => Unit { id: "store {n}", values: [F64(n * n), F64(n % 7)] })
+  roster = Roster { measurements: ["sales", "staff"], units }
+
+  // Keep the best-balanced 10% of draws on sales, and the better half of those on staff.
+  tiers = [Tier { measurements: ["sales"], keep: 0.1 }, Tier { measurements: ["staff"], keep: 0.5 }]
+  design = rerandomize.freeze(roster, [20, 20], tiers, pilot_seed: 1)
+  for each in design.set_aside { Console.print("set aside: {each}") }
+
+  // In a real trial, use a seed that nobody could know when the design was frozen, and draw once.
+  match design.draw(seed: 2) {
+    :assigned(trial) => for ids in trial.members { Console.print(ids.join(", ")) }
+    :warned(trial) => for warning in trial.comparison.warnings { Console.print("{warning}") }
+    :exhausted => Console.print("no draw passed")
+  }
+}
+```
+
+demo/main.stet is a longer example, which tries strict limits and backs off. Build it with `stet build demo/main.stet -o tmp/demo`.
+
+## The calls
+| Call | What it does |
+|-|-|
+| `freeze(roster, sizes, tiers, pilot_seed, pilot_draws = 10_000)` | Makes the pilot draws, and returns a `Design` with its `limits` and `set_aside`. Bad input fails with a `Problem` |
+| `design.compare(seed, comparing)` | Returns comparison draws, the pairs that nearly always land `together`, and `warnings`, without making the real draw. Call it while you can still change the limits |
+| `design.draw(seed, budget = 1_000_000, comparing)` | Returns `:assigned(trial)`, `:warned(trial)` if its comparison has warnings, or `:exhausted` if none of `budget` draws passed |
+| `design.candidate(seed, number)`, `design.accepts(groups)` | Replay any draw and judge it, for an audit |
+
+A `Trial` has each unit's group in `groups`, each group's ids in `members`, its `distances`, the number of draws `rejected` before it, and its `comparison`. Groups, tiers and draws count from 0. To analyze the trial, run a randomization test over `trial.comparison.draws`, since an ordinary t-test doesn't know about the limits.
+
+## How balance is measured
+A tier's distance is the squared Mahalanobis distance from each group's mean to the roster's, weighted by group size and added up. So scale doesn't matter, and correlated measurements don't count twice. A later tier measures only what the earlier ones don't explain, so put the most important tier, with the strictest limit, first.
+
+Each threshold keeps the share `keep` of the pilot draws that passed the earlier tiers. Draws that tie with it pass too, and `limit.kept` is the share that really did. A measurement is set aside if it's constant, is a linear combination of those listed before it, or is in no tier. Give a category one 0-or-1 measurement for each of its values.
+
+## Warnings
+The numbers here are the defaults of `Comparing { draws: 1000, budget: 10_000_000, nearly_always: 0.9, least_distinct: 100 }`.
+
+| Warning | When |
+|-|-|
+| `joined_pairs` | Some pair shares a group in 90% of the comparison draws or more. `together` lists them |
+| `fixed_unit` | A unit gets the same group in 90% of them or more |
+| `few_assignments` | They keep repeating fewer than 100 different assignments |
+| `too_few_comparisons` | Their budget ran out, or there are too few to judge the three above |
+| `idle_tier` | A tier with a `keep` below 1 rejected no pilot draw |
+
+Pairs and units aren't reported if the group sizes and luck explain them, as for most pairs when the sizes are 95 and 5.
+
+## What's proved, and what's tested
+Proved, for every call that returns:
+- In the assignment and each comparison draw, every unit has one group, and each group has exactly the size that was asked for. `members` agrees with `groups`.
+- The assignment is the first of its seed's draws whose distance is within every tier's threshold, whatever the comparison settings. Each comparison draw is within the same thresholds.
+- The outcome is `:exhausted` exactly when no draw within the budget passes.
+- The outcome is never `:assigned` if a pair was reported, there's a warning, or comparison draws are missing. Finding the pairs, and the other reasons to warn, is only tested.
+
+The compiler keeps the thresholds frozen: callers can only read them, and `draw` can't change a `Design`.
+
+Only tested:
+- That the distance is the Mahalanobis distance, against a textbook version with a covariance matrix.
+- That thresholds keep the share that was asked for, and that some draw passes them all.
+- Which measurements are set aside, and that they change no distance.
+- That every passing assignment is equally likely, and the variance that's left is what theory predicts.
+- The pair counts, against a plain loop, each warning, and each refusal of bad input.
+
+## Time and memory
+Most of the time goes to the comparison draws, and grows as the limits get stricter. With the defaults and limits that keep 1% of draws, 200 units take a quarter of a second. With 20 measurements, 10,000 units take 12 s and 80 MB, and 50,000 take under two minutes and 400 MB.
