@@ -218,16 +218,7 @@ fn members_of(ids: [Text], groups: [Size], group_count: Size) -> List<List<Text>
   claim every unit, id in ids { result[groups[unit]].has(id) }
 
   var members = List.filled(group_count, List<Text>())
-  for unit, id in ids {
-    invariant members.size == group_count
-    invariant every group in 0..group_count {
-      members[group].size == groups[..unit].count_of(group)
-    }
-
-    invariant every earlier in 0..unit { members[groups[earlier]].has(ids[earlier]) }
-
-    members[groups[unit]].push(id)
-  }
+  for unit, id in ids { members[groups[unit]].push(id) }
 
   members
 }

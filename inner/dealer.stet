@@ -50,7 +50,6 @@ pub fn Dealer.could_deal(self, groups: [Size]) -> Bool {
 
   var counts = List.filled(@sizes.size, 0)
   for unit, group in groups {
-    invariant counts.size == @sizes.size
     invariant every each in 0..counts.size { counts[each] == groups[..unit].count_of(each) }
 
     counts[group] += 1

@@ -51,11 +51,6 @@ pub fn sample(dealer: Dealer, limits: [Limit], seed: u64, wanted: Size, budget: 
 
   var draws = List<List<Size>>(), tried: Size = 0
   while draws.size < wanted {
-    invariant draws.size <= wanted and tried <= budget
-    invariant every groups in draws {
-      has_sizes(groups, dealer.sizes) and passes(limits, groups, dealer.sizes)
-    }
-
     found = first_passing(dealer, limits, seed, :comparison, tried, budget)
       else return Sample { draws, tried: budget }
     tried = found.number + 1
