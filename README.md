@@ -17,11 +17,19 @@ fn main() {
   for each in design.set_aside { Console.print("set aside: {each}") }
 
   // In a real trial, use a seed that nobody could know when the design was frozen, and draw once.
-  match design.draw(seed: 2) {
-    :assigned(trial) => for ids in trial.members { Console.print(ids.join(", ")) }
-    :warned(trial) => for warning in trial.comparison.warnings { Console.print("{warning}") }
-    :exhausted => Console.print("no draw passed")
+  trial = match design.draw(seed: 2) {
+    :assigned(trial) => trial
+    :warned(trial) => {
+      for warning in trial.comparison.warnings { Console.print("warning: {warning}") }
+      trial
+    }
+    :exhausted => {
+      Console.print("no draw passed")
+      return
+    }
   }
+
+  for ids in trial.members { Console.print(ids.join(", ")) }
 }
 ```
 
