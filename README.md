@@ -42,6 +42,7 @@ demo/main.stet is a longer example, which tries strict limits and backs off. Bui
 | `design.compare(seed, comparing)` | Returns comparison draws, the pairs that nearly always land `together`, and `warnings`, without making the real draw. Call it while you can still change the limits |
 | `design.draw(seed, budget = 1_000_000, comparing)` | Returns `:assigned(trial)`, `:warned(trial)` if its comparison has warnings, or `:exhausted` if none of `budget` draws passed |
 | `design.candidate(seed, number)`, `design.accepts(groups)` | Replay any draw and judge it, for an audit |
+| `limit.distance(groups, sizes)` | Measures any assignment on one tier. It fails with a `Mismatch` unless `sizes` are the design's and `groups` has exactly those sizes |
 
 A `Trial` has each unit's group in `groups`, each group's ids in `members`, its `distances`, the number of draws `rejected` before it, and its `comparison`. Groups, tiers and draws count from 0. To analyze the trial, run a randomization test over `trial.comparison.draws`, since an ordinary t-test doesn't know about the limits.
 

@@ -4,7 +4,7 @@
 pub module
 
 import ./inner/chance
-import ./inner/dealer { Dealer, has_sizes }
+import ./inner/dealer { Dealer, has_sizes, is_assignment }
 import ./inner/limits
 import ./inner/problem
 import ./inner/roster as rosters
@@ -21,6 +21,7 @@ pub type NearlyAlways = chance.NearlyAlways
 pub type Pair = chance.Pair
 pub type Warning = chance.Warning
 pub type Problem = problem.Problem
+pub type Mismatch = problem.Mismatch
 
 // A roster with its group sizes and thresholds. Only `freeze` makes one, and nothing changes it.
 pub type Design {
@@ -31,6 +32,7 @@ pub type Design {
   dealer: Dealer,
 }
   claim @ids.size == @dealer.places.size
+  claim every limit in @limits { limit.sizes == @dealer.sizes }
 
 // Makes the pilot draws and fixes a threshold for each tier. List the most important tier first.
 pub fn freeze(
@@ -188,7 +190,7 @@ pub fn Design.draw(
   trial = Trial {
     groups: found.groups,
     members: members_of(@ids, found.groups, @sizes().size),
-    distances: @limits.map(limit => limit.distance(found.groups, @sizes())),
+    distances: @limits.map(limit => limits.dealt_distance(limit, found.groups)),
     rejected: found.number,
     comparison: @compare(seed, comparing),
   }
@@ -207,7 +209,7 @@ pub fn Design.accepts(self, groups: [Size]) -> Bool {
     == (has_sizes(groups, @sizes())
       and every limit in @limits { limit.distance(groups, @sizes()) <= limit.threshold })
 
-  @dealer.could_deal(groups) and search.passes(@limits, groups, @sizes())
+  is_assignment(groups, @sizes()) and limits.passes(@limits, groups)
 }
 
 fn members_of(ids: [Text], groups: [Size], group_count: Size) -> List<List<Text>> {

@@ -128,6 +128,22 @@ test "an assignment with the wrong shape isn't accepted" {
   expect not design.accepts([0, 1, 1]) and not design.accepts([0, 1, 1, 1, 1])
 }
 
+test "a limit measures only an assignment with its design's sizes" {
+  roster = stores(6, 1)
+  limit = freeze(roster, [3, 3], two_tiers, 2, pilot_draws: 100).limits[0]
+  expected = textbook.distance(roster, 1, [0, 1, 1, 0, 0, 1], [3, 3])
+  expect limit.distance([0, 1, 1, 0, 0, 1], [3, 3]).is_near(expected, 1e-12)
+
+  expect limit.distance([0, 1, 1, 1, 1, 1], [1, 5]) fails :other_sizes
+  expect limit.distance([0, 1, 1, 0, 0, 1], [1, 5]) fails :other_sizes
+  expect limit.distance([0, 1, 1, 0, 0, 1], [3, 3, 0]) fails :other_sizes
+  expect limit.distance([0, 1, 1, 1, 1, 1], [3, 3]) fails :not_an_assignment
+  expect limit.distance([0, 0, 0, 0, 0, 0], [3, 3]) fails :not_an_assignment
+  expect limit.distance([0, 1, 1, 0, 0, 2], [3, 3]) fails :not_an_assignment
+  expect limit.distance([0, 1, 1, 0, 0], [3, 3]) fails :not_an_assignment
+  expect limit.distance([], [3, 3]) fails :not_an_assignment
+}
+
 test "swapping two equal groups never changes the verdict, so neither is favored" (seed: u64) {
   design = freeze(stores(8, seed), [4, 4], two_tiers, seed, pilot_draws: 200)
   for number in 0..200 {

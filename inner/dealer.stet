@@ -9,7 +9,7 @@ pub type Stage = pilot | real | comparison
 
 // `places` has one item for each unit, which is the index of a group.
 pub type Dealer { pub readonly sizes: List<Int>, pub readonly places: List<Size> }
-  claim has_sizes(@places, @sizes)
+  claim has_sizes(@places, @sizes) and @sizes.size <= @places.size
 
 // Whether each unit is in one of the groups, and each group has its size.
 pub spec fn has_sizes(groups: [Size], sizes: [Int]) -> Bool {
@@ -25,7 +25,7 @@ pub fn Dealer.new(sizes: [Int]) -> Dealer {
 
   var places = List<Size>()
   for group, size in sizes {
-    invariant has_sizes(places, sizes[..group])
+    invariant has_sizes(places, sizes[..group]) and group <= places.size
 
     places.grow_by(size, group)
   }
@@ -43,17 +43,18 @@ pub fn Dealer.deal(self, seed: u64, stage: Stage, number: Size) -> List<Size> {
   groups
 }
 
-pub fn Dealer.could_deal(self, groups: [Size]) -> Bool {
-  claim result == has_sizes(groups, @sizes)
+pub fn is_assignment(groups: [Size], sizes: [Int]) -> Bool {
+  claim result == has_sizes(groups, sizes)
 
-  if groups.size != @places.size or groups.any(group => group >= @sizes.size) { return false }
+  if sizes.sum(size => i128(size)) != groups.size { return false }
+  if groups.any(group => group >= sizes.size) { return false }
 
-  var counts = List.filled(@sizes.size, 0)
+  var counts = List.filled(sizes.size, 0)
   for unit, group in groups {
     invariant every each in 0..counts.size { counts[each] == groups[..unit].count_of(each) }
 
     counts[group] += 1
   }
 
-  counts == @sizes
+  counts == sizes
 }

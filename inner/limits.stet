@@ -1,8 +1,8 @@
 // Sets each tier's threshold from pilot draws.
 
-import ./dealer { Dealer }
+import ./dealer { Dealer, has_sizes, is_assignment }
 import ./metric { Metric }
-import ./problem { Problem }
+import ./problem { Mismatch, Problem }
 import ./tiers { Tier }
 
 // A threshold that rests on fewer pilot draws could keep a very different share than was asked for.
@@ -20,11 +20,37 @@ pub type Limit {
   // The share that passed, of the pilot draws that reached this tier. Ties can raise it above
   // `keep`.
   pub readonly kept: F64,
+  // The group sizes that the threshold was set for.
+  pub readonly sizes: List<Int>,
   metric: Metric,
 }
+  claim @sizes.size <= @sizes.sum() and @sizes.sum() == @metric.units
 
-// `groups` has to be an assignment of the whole roster, with these sizes.
-pub fn Limit.distance(self, groups: [Size], sizes: [Int]) -> F64 { @metric.distance(groups, sizes) }
+// Measures an assignment of the whole roster, with the design's sizes. Anything else is refused,
+// since its number could look like good balance: with every unit in one group it would be 0.
+pub fn Limit.distance(self, groups: [Size], sizes: [Int]) -> F64 fails Mismatch {
+  claim succeeds == (sizes == @sizes and has_sizes(groups, @sizes))
+  claim if succeeds { identical(result, dealt_distance(self, groups)) }
+
+  if sizes != @sizes { fail :other_sizes }
+  if not is_assignment(groups, @sizes) { fail :not_an_assignment }
+  dealt_distance(self, groups)
+}
+
+// Skips the check, for the package's own draws. It isn't a method, so that callers can't reach it.
+pub fn dealt_distance(limit: Limit, groups: [Size]) -> F64 {
+  proved require has_sizes(groups, limit.sizes)
+
+  limit.metric.distance(groups, limit.sizes)
+}
+
+pub fn passes(limits: [Limit], groups: [Size]) -> Bool {
+  proved require every limit in limits { has_sizes(groups, limit.sizes) }
+
+  claim result == every limit in limits { dealt_distance(limit, groups) <= limit.threshold }
+
+  limits.all(limit => dealt_distance(limit, groups) <= limit.threshold)
+}
 
 // Whether the tier was meant to reject draws, but couldn't tell the pilot's apart. That happens if
 // its measurements were all set aside, or are so many that every assignment has the same distance.
@@ -40,8 +66,12 @@ pub fn from_pilot(
   draws: Size,
 ) -> List<Limit> fails Problem {
   require metrics.size == tiers.size
+  proved require every metric in metrics { metric.units == dealer.places.size }
 
   claim if succeeds { result.size == tiers.size }
+  claim if succeeds {
+    every limit in result { limit.sizes == dealer.sizes }
+  }
 
   needed = draws_needed(tiers, metrics)
   if draws < needed { fail :pilot_too_small(needed) }
@@ -58,7 +88,14 @@ pub fn from_pilot(
     }
 
     kept = F64(still_passing.size) / F64(passing.size)
-    limits.push(Limit { measurements: metric.measurements, threshold, kept, metric })
+    limits.push(Limit {
+      measurements: metric.measurements,
+      threshold,
+      kept,
+      sizes: dealer.sizes,
+      metric,
+    })
+
     passing = still_passing
   }
 

@@ -33,3 +33,15 @@ pub Problem is Shown {
     }
   }
 }
+
+// The reasons that a limit won't measure what it was given.
+pub type Mismatch = other_sizes | not_an_assignment
+
+pub Mismatch is Shown {
+  fn text(self) -> Text {
+    match self {
+      :other_sizes => "the limit was frozen for other group sizes"
+      :not_an_assignment => "each unit needs one group, and each group needs exactly its size"
+    }
+  }
+}

@@ -16,3 +16,10 @@ test "each refusal says what to mend" {
 
   for (problem, message) in cases { expect "{problem}" == message }
 }
+
+test "each mismatch says what's wrong" {
+  expect Mismatch.all.map(mismatch => "{mismatch}") == [
+    "the limit was frozen for other group sizes",
+    "each unit needs one group, and each group needs exactly its size",
+  ]
+}

@@ -1,11 +1,7 @@
 // Redraws until an assignment passes.
 
 import ./dealer { Dealer, Stage, has_sizes }
-import ./limits { Limit }
-
-pub fn passes(limits: [Limit], groups: [Size], sizes: [Int]) -> Bool {
-  limits.all(limit => limit.distance(groups, sizes) <= limit.threshold)
-}
+import ./limits { Limit, passes }
 
 pub data Found { number: Size, groups: List<Size> }
 
@@ -18,19 +14,21 @@ pub fn first_passing(
   start: Size,
   end: Size,
 ) -> Found? {
+  proved require every limit in limits { limit.sizes == dealer.sizes }
+
   claim if result is some(found) {
     start <= found.number < end
       and found.groups == dealer.deal(seed, stage, found.number)
-      and passes(limits, found.groups, dealer.sizes)
+      and passes(limits, found.groups)
   }
 
   claim every number in start..(result?.number else end) {
-    not passes(limits, dealer.deal(seed, stage, number), dealer.sizes)
+    not passes(limits, dealer.deal(seed, stage, number))
   }
 
   for number in start..end {
     groups = dealer.deal(seed, stage, number)
-    if passes(limits, groups, dealer.sizes) { return Found { number, groups } }
+    if passes(limits, groups) { return Found { number, groups } }
   }
 
   none
@@ -42,9 +40,9 @@ pub data Sample { draws: List<List<Size>>, tried: Size }
 // Returns the first `wanted` comparison draws that pass, or as many as the budget allows. Repeats
 // stay in, so that they're a fair sample of what the real draw could have been.
 pub fn sample(dealer: Dealer, limits: [Limit], seed: u64, wanted: Size, budget: Size) -> Sample {
-  claim every groups in result.draws {
-    has_sizes(groups, dealer.sizes) and passes(limits, groups, dealer.sizes)
-  }
+  proved require every limit in limits { limit.sizes == dealer.sizes }
+
+  claim every groups in result.draws { has_sizes(groups, dealer.sizes) and passes(limits, groups) }
 
   claim result.draws.size <= wanted and result.tried <= budget
   claim result.draws.size == wanted or result.tried == budget

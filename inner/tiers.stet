@@ -31,6 +31,9 @@ pub data Measured { metrics: List<Metric>, set_aside: List<SetAside> }
 // The roster has to have been checked.
 pub fn measure(roster: Roster, tiers: [Tier]) -> Measured fails Problem {
   claim if succeeds { result.metrics.size == tiers.size }
+  claim if succeeds {
+    every metric in result.metrics { metric.units == roster.units.size }
+  }
 
   check(tiers)
 
