@@ -85,6 +85,10 @@ pub data Comparison {
 // others, before anyone has seen an assignment.
 pub fn Design.compare(self, seed: u64, comparing: Comparing = Comparing {}) -> Comparison {
   claim every groups in result.draws { @accepts(groups) }
+
+  // They're the first that pass, from a stream that neither the pilot nor the real draw uses.
+  claim result.draws == search.passing_comparisons(@dealer, @limits, seed, result.tried)
+  claim result.tried <= comparing.budget
   claim result.draws.size == comparing.draws
     or (result.draws.size < comparing.draws and result.tried == comparing.budget)
 
@@ -170,6 +174,9 @@ pub fn Design.draw(
   claim if result.trial() is some(trial) {
     every groups in trial.comparison.draws { @accepts(groups) }
   }
+
+  // What `compare` claims holds of the trial's comparison too.
+  claim if result.trial() is some(trial) { identical(trial.comparison, @compare(seed, comparing)) }
 
   // The lists of ids say the same as `groups`.
   claim if result.trial() is some(trial) {

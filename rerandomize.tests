@@ -162,6 +162,22 @@ test "comparison draws pass the same limits, and don't change the assignment" (s
   expect trial.comparison.draws.all(groups => passes_by_the_book(design, roster, groups))
 }
 
+test "comparison draws are the first that pass in a stream of their own" (seed: u64) {
+  roster = stores(40, seed)
+  design = freeze(roster, [10, 14, 16], two_tiers, seed, pilot_draws: 100)
+  comparison = design.compare(seed, Comparing { draws: 5 })
+  tried = List.filled_by(comparison.tried, number => design.dealer.deal(seed, :comparison, number))
+  expect comparison.draws == tried.filter(groups => passes_by_the_book(design, roster, groups))
+  expect comparison.draws.size == 5 and comparison.draws.last() == tried.last()
+}
+
+test "one seed for everything still gives three separate sets of draws" (seed: u64) {
+  design = freeze(stores(60, 1), [30, 30], [], seed)
+  pilot = List.filled_by(50, number => design.dealer.deal(seed, :pilot, number))
+  real = List.filled_by(50, number => design.candidate(seed, number))
+  expect Set.of(pilot + real + design.compare(seed, Comparing { draws: 50 }).draws).size == 150
+}
+
 test "comparison draws stop at their own budget, and the assignment stands" {
   design = freeze(stores(20, 1), [10, 10], two_tiers, 2, pilot_draws: 500)
   full = design.compare(3, Comparing { draws: 20 })

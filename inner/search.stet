@@ -34,6 +34,21 @@ pub fn first_passing(
   none
 }
 
+// The comparison draws that pass, in order, out of the seed's first `tried`.
+pub spec fn passing_comparisons(
+  dealer: Dealer,
+  limits: [Limit],
+  seed: u64,
+  tried: Size,
+) -> [List<Size>] {
+  require every limit in limits { limit.sizes == dealer.sizes }
+
+  if tried == 0 { return [] }
+  earlier = passing_comparisons(dealer, limits, seed, tried - 1)
+  groups = dealer.deal(seed, :comparison, tried - 1)
+  if passes(limits, groups) { earlier + [groups] } else { earlier }
+}
+
 // `tried` counts the draws that it took to find them.
 pub data Sample { draws: List<List<Size>>, tried: Size }
 
@@ -44,13 +59,25 @@ pub fn sample(dealer: Dealer, limits: [Limit], seed: u64, wanted: Size, budget: 
 
   claim every groups in result.draws { has_sizes(groups, dealer.sizes) and passes(limits, groups) }
 
+  // None that passes is skipped, and it stops at the last one that's wanted.
+  claim result.draws == passing_comparisons(dealer, limits, seed, result.tried)
+  claim result.tried == 0
+    or passing_comparisons(dealer, limits, seed, result.tried - 1).size < wanted
+
   claim result.draws.size <= wanted and result.tried <= budget
   claim result.draws.size == wanted or result.tried == budget
 
   var draws = List<List<Size>>(), tried: Size = 0
   while draws.size < wanted {
-    found = first_passing(dealer, limits, seed, :comparison, tried, budget)
-      else return Sample { draws, tried: budget }
+    invariant draws == passing_comparisons(dealer, limits, seed, tried)
+    invariant tried == 0 or passing_comparisons(dealer, limits, seed, tried - 1).size < wanted
+
+    next = first_passing(dealer, limits, seed, :comparison, tried, budget)
+    prove every end in tried..=(next?.number else budget) {
+      passing_comparisons(dealer, limits, seed, end) == draws
+    }
+
+    found = next else return Sample { draws, tried: budget }
     tried = found.number + 1
     draws.push(found.groups)
   }
