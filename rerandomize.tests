@@ -178,6 +178,19 @@ test "one seed for everything still gives three separate sets of draws" (seed: u
   expect Set.of(pilot + real + design.compare(seed, Comparing { draws: 50 }).draws).size == 150
 }
 
+// If this changes, a trial that was published can't be replayed. So don't update it to match.
+test "published 64-bit seeds replay the same trial" {
+  roster = roster_of([("sales", List.filled_by(12, at => F64(at * at * at)))])
+  tiers = [Tier { measurements: ["sales"], keep: 0.1 }]
+  design = freeze(roster, [3, 4, 5], tiers, pilot_seed: 0xfedc_ba98_7654_3210)
+  trial = trial_of(design.draw(seed: 0x8123_4567_89ab_cdef))
+  expect design.limits[0].threshold.is_near(0.2780094317311128, 1e-12)
+  expect trial.rejected == 1 and trial.groups == [1, 2, 0, 1, 2, 0, 1, 2, 2, 0, 2, 1]
+  expect trial.comparison.tried == 9545
+  expect trial.comparison.draws[0] == [1, 0, 2, 1, 1, 2, 0, 2, 2, 0, 2, 1]
+  expect trial.comparison.draws[999] == [2, 2, 0, 2, 1, 2, 1, 1, 0, 0, 1, 2]
+}
+
 test "comparison draws stop at their own budget, and the assignment stands" {
   design = freeze(stores(20, 1), [10, 10], two_tiers, 2, pilot_draws: 500)
   full = design.compare(3, Comparing { draws: 20 })

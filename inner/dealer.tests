@@ -27,3 +27,17 @@ test "stages and neighboring seeds share no draws" {
 
   expect seen.size == 900
 }
+
+test "every bit of the seed changes the draw" (seed: u64) {
+  dealer = Dealer([30, 30])
+  for stage in Stage.all {
+    draws = List.filled_by(64, bit => dealer.deal(seed ^ (u64(1) << bit), stage, 0))
+    expect Set.of(draws + [dealer.deal(seed, stage, 0)]).size == 65
+  }
+}
+
+test "every bit of a draw's number changes the draw" {
+  dealer = Dealer([30, 30])
+  draws = List.filled_by(56, bit => dealer.deal(7, :real, 1 << bit))
+  expect Set.of(draws + [dealer.deal(7, :real, 0)]).size == 57
+}
