@@ -257,6 +257,22 @@ test "a joined pair comes with a warning that the caller has to match" {
     and trial.comparison.warnings == [:joined_pairs(1)]
 }
 
+test "however few the comparison draws, a forced pair is reported or they're called too few" {
+  design = lopsided_design()
+  for draws in 0..40 {
+    comparison = design.compare(2, Comparing { draws, least_distinct: 0 })
+    is_reported = comparison.together.has(Pair { first: "u1", second: "u2", share: 1.0 })
+    expect is_reported == (draws >= 13)
+    expect is_reported != comparison.warnings.has(:too_few_comparisons(draws))
+  }
+}
+
+test "draws too few to show a fixed unit are warned of, even if they'd show a pair" {
+  design = freeze(stores(100, 1), [97, 3], [], 1)
+  expect design.compare(2, Comparing { draws: 325 }).warnings == [:too_few_comparisons(325)]
+  expect design.compare(2, Comparing { draws: 326 }).warnings.is_empty()
+}
+
 test "an outlier that only the larger group can absorb is warned of" {
   sales = List.filled_by(29, at => F64(at)) + [5000.0]
   tiers = [Tier { measurements: ["sales"], keep: 0.5 }]

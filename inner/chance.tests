@@ -13,6 +13,74 @@ test "the cutoff rises where luck would reach it" {
   expect pair_cutoff(each(0, 1, 10), [10, 10], 0.9) is none
 }
 
+// These were worked out apart from this code, from Chernoff's bound and a rate of 1%. With 100,000
+// draws, a rate of 0.9% or 1.1% would move them.
+test "with uneven sizes, the cutoffs allow for false alarms 1% of the time" {
+  expect pair_cutoff(1000, [95, 5], 0.9) == 948
+  expect pair_cutoff(100_000, [95, 5], 0.9) == 90_878
+  expect pair_cutoff(100_000, [190, 6, 4], 0.9) == 90_832
+  expect group_cutoffs(1000, [95, 5], 0.9) == [978, 900]
+  expect group_cutoffs(100_000, [190, 6, 4], 0.9) == [95_320, 90_000, 90_000]
+}
+
+// The exact chance of at least `least` heads, from the binomial distribution.
+fn tail(tosses: Size, chance: F64, least: Size) -> F64 {
+  var term = chance.powi(tosses), total = 0.0
+  for heads in reverse least..=tosses {
+    total += term
+    term *= F64(heads) / F64(tosses - heads + 1) * (1.0 - chance) / chance
+  }
+
+  total
+}
+
+test "luck reaches a cutoff at most 1% of the time, and it isn't much higher than that needs" {
+  (large, small) = each((95, 5), (90, 10), (48, 2), (970, 30))
+  draws = each(400, 1000)
+  units = F64(large + small)
+  all_pairs = units * (units - 1.0) / 2.0
+  chance = 1.0 - F64(large * small) / all_pairs
+
+  least = pair_cutoff(draws, [large, small], 0.51) else panic("there are enough draws")
+  expect all_pairs * tail(draws, chance, least) <= 0.01
+  expect all_pairs * tail(draws, chance, least - 6) > 0.01
+}
+
+test "with uneven sizes, a pair is reported as soon as luck can't explain it" {
+  apart = each(52, 53)
+  draws = List.filled_by(1000, number => {
+    var groups = List.filled(100, Size(0))
+    for place in 0..4 { groups[2 + (number + place) % 98] = 1 }
+    groups[if number < apart { 0 } else { 2 + (number + 4) % 98 }] = 1
+    groups
+  })
+
+  found = joined_pairs(draws, List.filled_by(100, unit => "u{unit}"), [95, 5], 0.9)
+  expect found.filter(pair => pair.first == "u0")
+    == if apart == 52 { [Pair { first: "u0", second: "u1", share: 0.948 }] } else { [] }
+}
+
+test "each kind of warning has its own least number of draws" {
+  expect not can_judge(199, [8, 8], 0.9, 100) and can_judge(200, [8, 8], 0.9, 100)
+
+  // One of 120 pairs is together 12 times running by luck 1.3% of the time, and 13 times 0.6%.
+  expect group_cutoffs(12, [8, 8], 0.9) == [12, 12]
+  expect not can_judge(12, [8, 8], 0.9, 0) and can_judge(13, [8, 8], 0.9, 0)
+
+  // Here it's a unit in the larger group that takes the most draws, wherever that group comes.
+  sizes = each([97, 3], [3, 97])
+  expect pair_cutoff(325, sizes, 0.9) is not none
+  expect not can_judge(325, sizes, 0.9, 100) and can_judge(326, sizes, 0.9, 100)
+}
+
+test "assignments are few only if the draws keep repeating them" {
+  draws = List.filled_by(6, number => List.filled(1, Size(number % 3)))
+  expect few_assignments(draws, 4) == 3
+  expect few_assignments(draws, 3) is none
+  expect few_assignments(draws[..5], 4) is none
+  expect few_assignments([], 4) is none
+}
+
 test "a unit is fixed from exactly the share that's asked for, wherever its misses come" {
   misses = each(20, 21)
   first_miss = each(0, 90, 179)
