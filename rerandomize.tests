@@ -47,6 +47,55 @@ test "a pilot that's too small for its limits is refused" {
   expect freeze(roster, [5, 5], tiny, 1) fails :pilot_too_small(Int.max_value())
 }
 
+test "the defaults are those that README.md gives" {
+  expect Comparing {}
+    == Comparing { draws: 1000, budget: 10_000_000, nearly_always: 0.9, least_distinct: 100 }
+
+  roster = stores(4, 1)
+  expect freeze(roster, [2, 2], [Tier { measurements: ["sales"], keep: 1e-3 }], 1) succeeds
+  expect freeze(
+    roster,
+    [2, 2],
+    [Tier { measurements: ["sales"], keep: 0.9999e-3 }],
+    1,
+  ) fails :pilot_too_small(10_001)
+}
+
+test "a value that's missing is refused even if no tier uses it" {
+  roster = roster_of([("x", [1.0, 2.0]), ("y", [3.0, F64.nan()])])
+  expect freeze(roster, [1, 1], [Tier { measurements: ["x"], keep: 0.5 }], 1) fails :not_finite(
+    "u1",
+    "y",
+  )
+}
+
+test "constant and redundant measurements change nothing about the trial" (seed: u64) {
+  plain = stores(20, seed)
+  padded = Roster {
+    measurements: ["open", "cents"] + plain.measurements + ["mix"],
+    units: plain.units.map(unit => Unit {
+      ..unit,
+      values: [1.0, unit.values[0] * 100.0] + unit.values + [unit.values[1] - unit.values[2]],
+    }),
+  }
+
+  tiers = [
+    Tier { measurements: ["open"], keep: 0.01 },
+    Tier { measurements: ["sales", "cents"], keep: 0.2 },
+    Tier { measurements: ["area", "staff"], keep: 0.5 },
+    Tier { measurements: ["mix"], keep: 0.01 },
+  ]
+
+  comparing = Comparing { draws: 5 }
+  expected = trial_of(freeze(plain, [8, 12], two_tiers, seed, 100).draw(seed, comparing: comparing))
+  design = freeze(padded, [8, 12], tiers, seed, 100)
+  found = trial_of(design.draw(seed, comparing: comparing))
+  expect design.set_aside.map(each => each.measurement) == ["open", "cents", "mix"]
+  expect found.groups == expected.groups and found.comparison.draws == expected.comparison.draws
+  expect found.distances == [0.0] + expected.distances + [0.0]
+  expect found.comparison.warnings == [:idle_tier(0), :idle_tier(3), :too_few_comparisons(5)]
+}
+
 test "a design names what it uses and what it sets aside" {
   roster =
     roster_of([("open", [1.0, 1.0, 1.0]), ("feet", [3.0, 6.0, 12.0]), ("yards", [1.0, 2.0, 4.0])])

@@ -42,6 +42,36 @@ test "a measurement that differs only by rounding is constant" {
   expect basis.add([0.3, 0.1 + 0.2, 0.3]) == :constant
 }
 
+test "a measurement is constant up to four steps of a float, and no further" {
+  start = each(1.0, -1.5, 1e-300, 3e300)
+  steps = each(0..=8)
+  var basis = Basis()
+  added = basis.add([start, start, F64.from_bits(start.bits() + u64(steps))])
+  expect (added == :constant) == (steps <= 4)
+}
+
+test "a measurement is redundant if at most 1e-7 of its standard deviation is new" {
+  new_share = each(1e-12, 1e-9, 0.99e-7, 1.01e-7, 1e-5)
+  scale = each(1e-200, 1.0, 7e9)
+  offset = each(0.0, 1000.0)
+
+  // These two are uncorrelated, and have the same standard deviation.
+  known = [1.0, 1.0, -1.0, -1.0]
+  new = [1.0, -1.0, 1.0, -1.0]
+  var basis = Basis()
+  _ = basis.add(known)
+  added = basis.add(List.filled_by(4, at => scale * (offset + known[at] + new_share * new[at])))
+  expect (added == :redundant) == (new_share < 1e-7)
+}
+
+test "a total is redundant when it's rounded to nine digits, but not to cents" {
+  thirds = sales.map(value => value / 3.0)
+  var basis = Basis()
+  _ = basis.add(thirds)
+  expect basis.add(thirds.map(value => (value * 1e8).round() / 1e8)) == :redundant
+  expect basis.add(thirds.map(value => (value * 100.0).round() / 100.0)) is :scores(_)
+}
+
 test "a copy, a conversion and a total are redundant" {
   var basis = Basis()
   _ = basis.add(sales)

@@ -11,6 +11,11 @@ test "distances that differ only by rounding pass together" {
   expect 1e-30 <= threshold_for([0.0, 1e-30, 0.4, 0.5], 0.25) < 1e-12
 }
 
+test "the margin for ties is 1e-9 on the square root" {
+  root = each(0.0, 0.25, 3.0)
+  expect (threshold_for([root * root, 100.0], 0.5).sqrt() - root).is_near(1e-9, 1e-14)
+}
+
 test "a tier that keeps everything has no threshold" {
   expect threshold_for([1.0, 2.0], 1.0) == F64.infinity()
 }
