@@ -92,6 +92,17 @@ pub fn Design.compare(self, seed: u64, comparing: Comparing = Comparing {}) -> C
   claim result.draws.size == comparing.draws
     or (result.draws.size < comparing.draws and result.tried == comparing.budget)
 
+  // The pairs are exactly those that reach the cutoff.
+  claim match chance.pair_cutoff(result.draws.size, @sizes(), comparing.nearly_always) {
+    some(least) => chance.misses_no_pair(result.together, result.draws, @ids, least)
+      and every pair in result.together { chance.is_real_pair(pair, result.draws, @ids, least) }
+    none => result.together.is_empty()
+  }
+
+  // Whatever the cutoff is, two units that were never apart can't go unmentioned.
+  claim chance.misses_no_pair(result.together, result.draws, @ids, result.draws.size)
+    or result.warnings.has(:too_few_comparisons(result.draws.size))
+
   claim result.together.is_empty() or not result.warnings.is_empty()
   claim result.draws.size == comparing.draws or not result.warnings.is_empty()
 

@@ -1,6 +1,6 @@
 // Looks through the comparison draws for signs that the limits leave too little to chance.
 
-import ./pairs
+import ./pairs { are_draws, times_together }
 
 // With no limits at all, luck alone raises each kind of alarm at most this often.
 const false_alarm_rate = 0.01
@@ -33,6 +33,29 @@ pub Warning is Shown {
   }
 }
 
+// Whether `found` has every pair that shares a group in at least `least` draws.
+pub spec fn misses_no_pair(found: [Pair], draws: [List<Size>], ids: [Text], least: Int) -> Bool {
+  every first in 0..ids.size {
+    every second in first + 1..ids.size {
+      if times_together(draws, first, second) >= least {
+        any pair in found { pair.first == ids[first] and pair.second == ids[second] }
+      }
+    }
+  }
+}
+
+// Whether two units have this pair's ids and its share, and are together in at least `least` draws.
+pub spec fn is_real_pair(pair: Pair, draws: [List<Size>], ids: [Text], least: Int) -> Bool {
+  any first in 0..ids.size {
+    any second in first + 1..ids.size {
+      pair.first == ids[first]
+        and pair.second == ids[second]
+        and times_together(draws, first, second) >= least
+        and identical(pair.share, F64(times_together(draws, first, second)) / F64(draws.size))
+    }
+  }
+}
+
 // Returns the pairs that nearly always land together, more often than the group sizes explain.
 pub fn joined_pairs(
   draws: [List<Size>],
@@ -40,6 +63,14 @@ pub fn joined_pairs(
   sizes: [Int],
   nearly_always: NearlyAlways,
 ) -> List<Pair> {
+  proved require are_draws(draws, ids.size, sizes.size)
+
+  claim match pair_cutoff(draws.size, sizes, nearly_always) {
+    some(least) => misses_no_pair(result, draws, ids, least)
+      and every pair in result { is_real_pair(pair, draws, ids, least) }
+    none => result.is_empty()
+  }
+
   least = pair_cutoff(draws.size, sizes, nearly_always) else return []
   pairs.together(draws, ids.size, sizes.size, least).map(tally => Pair {
     first: ids[tally.first],
@@ -110,7 +141,7 @@ fn group_cutoffs(draws: Size, sizes: [Int], nearly_always: NearlyAlways) -> List
   sizes.map(size => cutoff(draws, F64(size) / units, units * F64(sizes.size), nearly_always))
 }
 
-fn pair_cutoff(draws: Size, sizes: [Int], nearly_always: NearlyAlways) -> Size? {
+pub fn pair_cutoff(draws: Size, sizes: [Int], nearly_always: NearlyAlways) -> Size? {
   all_pairs = pair_count(sizes.sum())
   cutoff(draws, sizes.sum(size => pair_count(size)) / all_pairs, all_pairs, nearly_always)
 }
@@ -121,16 +152,30 @@ fn pair_count(units: Int) -> F64 { F64(units) * F64(units - 1) / 2.0 }
 // with no limits. The count also has to be too high for any of `events` such events to reach by
 // luck, or sizes of 95 and 5 would be reported for thousands of pairs. It's none if no count is.
 fn cutoff(draws: Size, chance: F64, events: F64, nearly_always: NearlyAlways) -> Size? {
-  for count in 1..=draws {
-    share = F64(count) / F64(draws)
-    if share < nearly_always or share <= chance { continue }
+  claim if result is some(least) {
+    1 <= least <= draws
+      and F64(least) / F64(draws) >= nearly_always
+      and is_beyond_luck(least, draws, chance, events)
+  }
 
-    // This is Chernoff's bound on the tail of a binomial distribution.
-    luck = (-F64(draws) * divergence(share, chance)).exp()
-    if events * luck <= false_alarm_rate { return count }
+  claim every count in 1..(result else draws + 1) {
+    F64(count) / F64(draws) < nearly_always or not is_beyond_luck(count, draws, chance, events)
+  }
+
+  for count in 1..=draws {
+    if F64(count) / F64(draws) >= nearly_always and is_beyond_luck(count, draws, chance, events) {
+      return count
+    }
   }
 
   none
+}
+
+fn is_beyond_luck(count: Size, draws: Size, chance: F64, events: F64) -> Bool {
+  share = F64(count) / F64(draws)
+
+  // This is Chernoff's bound on the tail of a binomial distribution.
+  share > chance and events * (-F64(draws) * divergence(share, chance)).exp() <= false_alarm_rate
 }
 
 // The Kullback-Leibler divergence between two coins.
