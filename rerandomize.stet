@@ -45,6 +45,19 @@ pub fn freeze(
   claim if succeeds { result.sizes() == sizes and result.limits.size == tiers.size }
   claim if succeeds { result.ids == roster.units.map(unit => unit.id) }
 
+  // Each threshold is set by this seed's pilot draws that passed the tiers before it.
+  claim if succeeds {
+    every at, limit in result.limits {
+      limits.is_set_by(
+        limit,
+        tiers[at].keep,
+        result.dealer,
+        pilot_seed,
+        limits.survivors(result.dealer, result.limits[..at], pilot_seed, pilot_draws),
+      )
+    }
+  }
+
   rosters.check(roster)
   rosters.check_sizes(sizes, roster.units.size)
   measured = tiering.measure(roster, tiers)

@@ -1,5 +1,7 @@
 // Sets each tier's threshold from pilot draws.
 
+part proofs/limits
+
 import ./dealer { Dealer, has_sizes, is_assignment }
 import ./metric { Metric }
 import ./problem { Mismatch, Problem }
@@ -47,14 +49,62 @@ pub fn dealt_distance(limit: Limit, groups: [Size]) -> F64 {
 pub fn passes(limits: [Limit], groups: [Size]) -> Bool {
   proved require every limit in limits { has_sizes(groups, limit.sizes) }
 
-  claim result == every limit in limits { dealt_distance(limit, groups) <= limit.threshold }
+  claim result == is_within(limits, groups)
 
   limits.all(limit => dealt_distance(limit, groups) <= limit.threshold)
+}
+
+pub spec fn is_within(limits: [Limit], groups: [Size]) -> Bool {
+  every limit in limits {
+    has_sizes(groups, limit.sizes) and dealt_distance(limit, groups) <= limit.threshold
+  }
 }
 
 // Whether the tier was meant to reject draws, but couldn't tell the pilot's apart. That happens if
 // its measurements were all set aside, or are so many that every assignment has the same distance.
 pub fn Limit.is_idle(self) -> Bool { @kept == 1.0 and @threshold.is_finite() }
+
+// The numbers of the pilot draws that pass all of `limits`, out of the seed's first `draws`.
+pub spec fn survivors(dealer: Dealer, limits: [Limit], seed: u64, draws: Size) -> [Size] {
+  require every limit in limits { limit.sizes == dealer.sizes }
+
+  claim result.size <= draws
+
+  if draws == 0 { return [] }
+  earlier = survivors(dealer, limits, seed, draws - 1)
+  if is_within(limits, dealer.deal(seed, :pilot, draws - 1)) {
+    earlier + [draws - 1]
+  } else {
+    earlier
+  }
+}
+
+// Whether a limit's threshold and `kept` are those that these pilot draws give.
+pub spec fn is_set_by(limit: Limit, keep: F64, dealer: Dealer, seed: u64, numbers: [Size]) -> Bool {
+  require limit.sizes == dealer.sizes, numbers.size <= Size.largest()
+
+  distances = numbers.map(number => dealt_distance(limit, dealer.deal(seed, :pilot, number)))
+  kept = distances.count(distance => distance <= limit.threshold)
+  is_threshold(limit.threshold, distances, keep)
+    and identical(limit.kept, F64(kept) / F64(numbers.size))
+}
+
+// Whether a threshold is the margin above a distance that has the share `keep` at or below it, and
+// less than that below it.
+pub spec fn is_threshold(threshold: F64, distances: [F64], keep: F64) -> Bool {
+  require distances.size <= Size.largest()
+
+  if keep == 1.0 { return threshold == F64.infinity() }
+  if distances.any(distance => distance.is_nan()) { return true }
+
+  wanted = max((keep * F64(distances.size)).round().to_int() else 0, 1)
+  any last_kept in distances {
+    distances.count(distance => distance < last_kept)
+        < wanted
+        <= distances.count(distance => distance <= last_kept)
+      and identical(threshold, with_margin(last_kept))
+  }
+}
 
 // Each threshold comes from the pilot draws that passed the earlier tiers. So some assignment
 // always passes them all, which separate thresholds couldn't promise on a small roster.
@@ -73,33 +123,81 @@ pub fn from_pilot(
     every limit in result { limit.sizes == dealer.sizes }
   }
 
+  claim if succeeds {
+    every at, limit in result {
+      limit.measurements == metrics[at].measurements
+        and identical(limit.metric, metrics[at])
+        and is_set_by(
+          limit,
+          tiers[at].keep,
+          dealer,
+          seed,
+          survivors(dealer, result[..at], seed, draws),
+        )
+    }
+  }
+
   needed = draws_needed(tiers, metrics)
   if draws < needed { fail :pilot_too_small(needed) }
 
   var limits = List<Limit>(), passing = List.filled_by(draws, number => Size(number))
   for at, metric in metrics {
-    distances =
-      passing.map(number => metric.distance(dealer.deal(seed, :pilot, number), dealer.sizes))
-    threshold = threshold_for(distances, tiers[at].keep)
-
-    var still_passing = List<Size>()
-    for index, number in passing {
-      if distances[index] <= threshold { still_passing.push(number) }
+    invariant limits.size == at and every limit in limits { limit.sizes == dealer.sizes }
+    invariant passing == survivors(dealer, limits, seed, draws)
+    invariant every tier, limit in limits {
+      limit.measurements == metrics[tier].measurements
+        and identical(limit.metric, metrics[tier])
+        and is_set_by(
+          limit,
+          tiers[tier].keep,
+          dealer,
+          seed,
+          survivors(dealer, limits[..tier], seed, draws),
+        )
     }
 
-    kept = F64(still_passing.size) / F64(passing.size)
-    limits.push(Limit {
-      measurements: metric.measurements,
-      threshold,
-      kept,
-      sizes: dealer.sizes,
-      metric,
-    })
-
+    (limit, still_passing) = next_limit(dealer, metric, tiers[at].keep, seed, passing)
+    proof one_more_tier(dealer, limits, limit, seed, draws)
+    limits.push(limit)
     passing = still_passing
   }
 
   limits
+}
+
+// Returns the limit that these pilot draws give, and the numbers of those that pass it.
+fn next_limit(
+  dealer: Dealer,
+  metric: Metric,
+  keep: F64,
+  seed: u64,
+  numbers: [Size],
+) -> (Limit, List<Size>) {
+  proved require metric.units == dealer.places.size
+
+  claim result.0.sizes == dealer.sizes and result.0.measurements == metric.measurements
+  claim identical(result.0.metric, metric) and is_set_by(result.0, keep, dealer, seed, numbers)
+  claim result.1 == within(result.0, dealer, seed, numbers)
+
+  distances =
+    numbers.map(number => metric.distance(dealer.deal(seed, :pilot, number), dealer.sizes))
+  threshold = threshold_for(distances, keep)
+
+  var passing = List<Size>()
+  for index, number in numbers {
+    invariant passing == numbers[..index].filter(
+      each => metric.distance(dealer.deal(seed, :pilot, each), dealer.sizes) <= threshold
+    )
+    invariant passing.size == distances[..index].count(distance => distance <= threshold)
+
+    if distances[index] <= threshold { passing.push(number) }
+  }
+
+  kept = F64(passing.size) / F64(numbers.size)
+  (
+    Limit { measurements: metric.measurements, threshold, kept, sizes: dealer.sizes, metric },
+    passing,
+  )
 }
 
 fn draws_needed(tiers: [Tier], metrics: [Metric]) -> Int {
@@ -113,10 +211,28 @@ fn draws_needed(tiers: [Tier], metrics: [Metric]) -> Int {
 }
 
 fn threshold_for(distances: [F64], keep: F64) -> F64 {
+  claim is_threshold(result, distances, keep)
+
+  // Rounding never leaves a threshold that rejects every draw.
+  claim if distances.size > 0 and distances.all(distance => 0.0 <= distance <= 1e10) {
+    distances.any(distance => distance <= result)
+  }
+
   // The largest pilot distance would still reject a few real draws.
   if keep == 1.0 { return F64.infinity() }
 
   count = (keep * F64(distances.size)).round().to_int() else panic("keep is between 0 and 1")
-  last_kept = distances.sorted()[max(count, 1) - 1]
-  (last_kept.sqrt() + tie_margin).powi(2)
+  sorted = distances.sorted()
+  at = max(count, 1) - 1
+  last_kept = sorted[at]
+  proof if not distances.any(distance => distance.is_nan()) { counts_around(distances, sorted, at) }
+  with_margin(last_kept)
+}
+
+fn with_margin(distance: F64) -> F64 {
+  // The margin outweighs the rounding, up to distances far above any threshold in practice.
+  claim if 0.0 <= distance <= 1e10 { result >= distance }
+
+  root = distance.sqrt() + tie_margin
+  root * root
 }
