@@ -42,6 +42,17 @@ pub fn freeze(
   pilot_seed: u64,
   pilot_draws: Size = 10_000,
 ) -> Design fails Problem {
+  spec is_valid = rosters.is_valid(roster)
+    and rosters.are_valid_sizes(sizes, roster.units.size)
+    and tiering.are_valid(tiers, roster)
+
+  // Bad input is always refused, and good input only for want of pilot draws.
+  claim if is_valid {
+    succeeds or (fails :pilot_too_small(needed) and pilot_draws < needed)
+  } else {
+    fails
+  }
+
   claim if succeeds { result.sizes() == sizes and result.limits.size == tiers.size }
   claim if succeeds { result.ids == roster.units.map(unit => unit.id) }
 

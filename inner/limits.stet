@@ -118,6 +118,7 @@ pub fn from_pilot(
   require metrics.size == tiers.size
   proved require every metric in metrics { metric.units == dealer.places.size }
 
+  claim succeeds or (fails :pilot_too_small(needed) and draws < needed)
   claim if succeeds { result.size == tiers.size }
   claim if succeeds {
     every limit in result { limit.sizes == dealer.sizes }

@@ -7,8 +7,25 @@ pub data Unit { id: Text, values: List<F64> }
 
 pub data Roster { measurements: List<Text>, units: List<Unit> }
 
-// Fails unless the ids and names are unique, and each unit has a number for each measurement.
+pub spec fn are_unique(names: [Text]) -> Bool {
+  every later in 0..names.size {
+    every earlier in 0..later { names[earlier] != names[later] }
+  }
+}
+
+// Whether the ids and names are unique, and each unit has a number for each measurement.
+pub spec fn is_valid(roster: Roster) -> Bool {
+  are_unique(roster.measurements)
+    and are_unique(roster.units.map(unit => unit.id))
+    and every unit in roster.units {
+      unit.values.size == roster.measurements.size
+        and every value in unit.values { value.is_finite() }
+    }
+}
+
 pub fn check(roster: Roster) fails Problem {
+  claim succeeds == is_valid(roster)
+
   if first_repeat(roster.measurements) is some(name) { fail :repeated_measurement(name) }
   if first_repeat(roster.units.map(unit => unit.id)) is some(id) { fail :repeated_unit(id) }
 
@@ -23,9 +40,13 @@ pub fn check(roster: Roster) fails Problem {
   }
 }
 
-// Fails unless there are two or more groups, which have exactly one place for each unit.
+// Whether there are two or more groups, which have exactly one place for each unit.
+pub spec fn are_valid_sizes(sizes: [Int], units: Int) -> Bool {
+  sizes.size >= 2 and sizes.all(size => size >= 1) and sizes.sum() == units
+}
+
 pub fn check_sizes(sizes: [Int], units: Size) fails Problem {
-  claim succeeds == (sizes.size >= 2 and sizes.all(size => size >= 1) and sizes.sum() == units)
+  claim succeeds == are_valid_sizes(sizes, units)
 
   if sizes.size < 2 { fail :too_few_groups }
   if sizes.find_where(size => size < 1) is some(group) { fail :empty_group(group) }
@@ -33,8 +54,17 @@ pub fn check_sizes(sizes: [Int], units: Size) fails Problem {
 }
 
 pub fn first_repeat(names: [Text]) -> Text? {
+  claim (result is none) == are_unique(names)
+
   var seen = Set<Str>()
-  for name in names {
+  for at, name in names {
+    invariant every each in seen {
+      any earlier in 0..at { names[earlier] == each }
+    }
+
+    invariant every earlier in 0..at { seen.has(names[earlier]) }
+    invariant are_unique(names[..at])
+
     if seen.has(name) { return name }
     seen.add(name)
   }

@@ -3,7 +3,7 @@
 import ./basis { Basis }
 import ./metric { Metric }
 import ./problem { Problem }
-import ./roster { Roster, first_repeat }
+import ./roster { Roster, are_unique, first_repeat }
 
 // A balance limit. Of the draws that pass the earlier tiers, this one keeps the share `keep` that's
 // best balanced on its measurements. So 0.1 keeps a tenth, and 1 keeps them all.
@@ -27,9 +27,24 @@ pub SetAside is Shown {
 // There's one metric for each tier.
 pub data Measured { metrics: List<Metric>, set_aside: List<SetAside> }
 
+pub spec fn listed_in(tiers: [Tier]) -> [Text] { tiers.flat_map(tier => tier.measurements) }
+
+// Whether each tier has measurements and a share to keep, and no measurement is listed twice.
+spec fn are_well_formed(tiers: [Tier]) -> Bool {
+  are_unique(listed_in(tiers))
+    and every tier in tiers { tier.measurements.size > 0 and 0.0 < tier.keep <= 1.0 }
+}
+
+pub spec fn are_valid(tiers: [Tier], roster: Roster) -> Bool {
+  are_well_formed(tiers) and every tier in tiers {
+    every name in tier.measurements { roster.measurements.has(name) }
+  }
+}
+
 // Each tier measures only what the earlier tiers don't explain, so that no imbalance counts twice.
 // The roster has to have been checked.
 pub fn measure(roster: Roster, tiers: [Tier]) -> Measured fails Problem {
+  claim succeeds == are_valid(tiers, roster)
   claim if succeeds { result.metrics.size == tiers.size }
   claim if succeeds {
     every metric in result.metrics { metric.units == roster.units.size }
@@ -65,6 +80,8 @@ pub fn measure(roster: Roster, tiers: [Tier]) -> Measured fails Problem {
 }
 
 fn check(tiers: [Tier]) fails Problem {
+  claim succeeds == are_well_formed(tiers)
+
   for index, tier in tiers {
     if tier.measurements.is_empty() { fail :empty_tier(index) }
     if not (0.0 < tier.keep <= 1.0) { fail :bad_keep(index) }
