@@ -56,6 +56,27 @@ pub fn freeze(
   claim if succeeds { result.sizes() == sizes and result.limits.size == tiers.size }
   claim if succeeds { result.ids == roster.units.map(unit => unit.id) }
 
+  // Each measurement is used by its own tier or else named, and never both or twice.
+  claim if succeeds {
+    every name in roster.measurements {
+      result.limits.sum(limit => limit.measurements.count_of(name))
+          + tiering.times_named(result.set_aside, name)
+        == 1
+    }
+  }
+
+  claim if succeeds {
+    every at, limit in result.limits {
+      every name in limit.measurements { tiers[at].measurements.has(name) }
+    }
+  }
+
+  claim if succeeds {
+    every each in result.set_aside {
+      (each.reason is :in_no_tier) != tiering.is_listed(tiers, each.measurement)
+    }
+  }
+
   // Each threshold is set by this seed's pilot draws that passed the tiers before it.
   claim if succeeds {
     every at, limit in result.limits {

@@ -29,6 +29,10 @@ pub data Measured { metrics: List<Metric>, set_aside: List<SetAside> }
 
 pub spec fn listed_in(tiers: [Tier]) -> [Text] { tiers.flat_map(tier => tier.measurements) }
 
+pub spec fn is_listed(tiers: [Tier], name: Text) -> Bool {
+  any tier in tiers { tier.measurements.has(name) }
+}
+
 // Whether each tier has measurements and a share to keep, and no measurement is listed twice.
 spec fn are_well_formed(tiers: [Tier]) -> Bool {
   are_unique(listed_in(tiers))
@@ -41,21 +45,77 @@ pub spec fn are_valid(tiers: [Tier], roster: Roster) -> Bool {
   }
 }
 
+pub spec fn times_named(set_aside: [SetAside], name: Text) -> Int {
+  set_aside.count(each => each.measurement == name)
+}
+
+pub spec fn times_used(metrics: [Metric], name: Text) -> Int {
+  metrics.sum(metric => metric.measurements.count_of(name))
+}
+
 // Each tier measures only what the earlier tiers don't explain, so that no imbalance counts twice.
 // The roster has to have been checked.
 pub fn measure(roster: Roster, tiers: [Tier]) -> Measured fails Problem {
+  proved require are_unique(roster.measurements)
+
   claim succeeds == are_valid(tiers, roster)
   claim if succeeds { result.metrics.size == tiers.size }
   claim if succeeds {
     every metric in result.metrics { metric.units == roster.units.size }
   }
 
+  claim if succeeds {
+    every name in roster.measurements {
+      times_used(result.metrics, name) + times_named(result.set_aside, name) == 1
+    }
+  }
+
+  claim if succeeds {
+    every at, metric in result.metrics {
+      every name in metric.measurements { tiers[at].measurements.has(name) }
+    }
+  }
+
+  claim if succeeds {
+    every each in result.set_aside {
+      (each.reason is :in_no_tier) != is_listed(tiers, each.measurement)
+    }
+  }
+
   check(tiers)
 
   var basis = Basis(), metrics = List<Metric>(), set_aside = List<SetAside>()
-  for tier in tiers {
+  for index, tier in tiers {
+    invariant every earlier in 0..index {
+      every name in tiers[earlier].measurements { roster.measurements.has(name) }
+    }
+
+    invariant every name in roster.measurements {
+      times_used(metrics, name) + times_named(set_aside, name)
+        == listed_in(tiers[..index]).count_of(name)
+    }
+
+    invariant metrics.size == index and every at, metric in metrics {
+      every name in metric.measurements { tiers[at].measurements.has(name) }
+    }
+
+    invariant every each in set_aside {
+      each.reason is not :in_no_tier and is_listed(tiers, each.measurement)
+    }
+
     var used = List<Text>(), columns = List<List<F64>>()
-    for measurement in tier.measurements {
+    for done, measurement in tier.measurements {
+      invariant every at in 0..done { roster.measurements.has(tier.measurements[at]) }
+      invariant every name in roster.measurements {
+        times_used(metrics, name) + used.count_of(name) + times_named(set_aside, name)
+          == listed_in(tiers[..index]).count_of(name) + tier.measurements[..done].count_of(name)
+      }
+
+      invariant every name in used { tier.measurements.has(name) }
+      invariant every each in set_aside {
+        each.reason is not :in_no_tier and is_listed(tiers, each.measurement)
+      }
+
       at = roster.measurements.find(measurement) else fail :unknown_measurement(measurement)
       match basis.add(roster.units.map(unit => unit.values[at])) {
         :scores(scores) => {
@@ -70,7 +130,22 @@ pub fn measure(roster: Roster, tiers: [Tier]) -> Measured fails Problem {
     metrics.push(Metric(used, columns, roster.units.size))
   }
 
-  for measurement in roster.measurements {
+  prove every name in roster.measurements {
+    listed_in(tiers).count_of(name) == Int(is_listed(tiers, name))
+  } by {
+    once_if_unique(listed_in(tiers), name)
+  }
+
+  for done, measurement in roster.measurements {
+    invariant every at, name in roster.measurements {
+      times_used(metrics, name) + times_named(set_aside, name)
+        == Int(at < done or is_listed(tiers, name))
+    }
+
+    invariant every each in set_aside {
+      (each.reason is :in_no_tier) != is_listed(tiers, each.measurement)
+    }
+
     if not tiers.any(tier => tier.measurements.has(measurement)) {
       set_aside.push(SetAside { measurement, reason: :in_no_tier })
     }
@@ -90,4 +165,10 @@ fn check(tiers: [Tier]) fails Problem {
   if first_repeat(tiers.flat_map(tier => tier.measurements)) is some(name) {
     fail :listed_twice(name)
   }
+}
+
+proof fn once_if_unique(names: [Text], name: Text) {
+  require are_unique(names)
+
+  claim names.count_of(name) == Int(names.has(name))
 }
