@@ -148,6 +148,16 @@ pub fn Design.compare(self, seed: u64, comparing: Comparing = Comparing {}) -> C
   claim chance.misses_no_pair(result.together, result.draws, @ids, result.draws.size)
     or result.warnings.has(:too_few_comparisons(result.draws.size))
 
+  // Nor can a unit that never changed groups, or a shortage of different assignments.
+  claim (every group in 0..@sizes().size {
+    chance.misses_no_unit(result.warnings, result.draws, @ids, group, result.draws.size)
+  }) or result.warnings.has(:too_few_comparisons(result.draws.size))
+
+  claim result.draws.is_empty()
+    or chance.count_distinct(result.draws, result.draws.size) >= comparing.least_distinct
+    or not result.warnings.is_empty()
+
+  claim every tier, limit in @limits { result.warnings.has(:idle_tier(tier)) == limit.is_idle() }
   claim result.together.is_empty() or not result.warnings.is_empty()
   claim result.draws.size == comparing.draws or not result.warnings.is_empty()
 
@@ -157,6 +167,14 @@ pub fn Design.compare(self, seed: u64, comparing: Comparing = Comparing {}) -> C
 
   var warnings = List<Warning>()
   for tier, limit in @limits {
+    invariant every warning in warnings {
+      warning is :idle_tier(idle) and 0 <= idle < tier and @limits[idle].is_idle()
+    }
+
+    invariant every idle in 0..tier {
+      if @limits[idle].is_idle() { warnings.has(:idle_tier(idle)) }
+    }
+
     if limit.is_idle() { warnings.push(:idle_tier(tier)) }
   }
 

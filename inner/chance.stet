@@ -1,5 +1,7 @@
 // Looks through the comparison draws for signs that the limits leave too little to chance.
 
+part proofs/chance
+
 import ./pairs { are_draws, times_together }
 
 // With no limits at all, luck alone raises each kind of alarm at most this often.
@@ -79,6 +81,27 @@ pub fn joined_pairs(
   })
 }
 
+pub spec fn times_in(draws: [List<Size>], unit: Int, group: Int) -> Int {
+  draws.count(groups => groups.get(unit) is some(each) and each == group)
+}
+
+// Whether `warnings` names every unit that's in this group in at least `least` draws.
+pub spec fn misses_no_unit(
+  warnings: [Warning],
+  draws: [List<Size>],
+  ids: [Text],
+  group: Int,
+  least: Int,
+) -> Bool {
+  every unit, id in ids {
+    if times_in(draws, unit, group) >= least {
+      any warning in warnings {
+        warning is :fixed_unit(named, its_group, _) and named == id and its_group == group
+      }
+    }
+  }
+}
+
 // Returns a warning for each unit that nearly always gets one group, more often than that group's
 // size explains. That can happen to an outlier which only the largest group can absorb.
 pub fn fixed_units(
@@ -87,18 +110,52 @@ pub fn fixed_units(
   sizes: [Int],
   nearly_always: NearlyAlways,
 ) -> List<Warning> {
+  proved require are_draws(draws, ids.size, sizes.size)
+
+  claim every warning in result { warning is :fixed_unit(_, _, _) }
+  claim every group, cutoff in group_cutoffs(draws.size, sizes, nearly_always) {
+    if cutoff is some(least) { misses_no_unit(result, draws, ids, group, least) }
+  }
+
   // Nearly always is more than half the time, so Boyer and Moore's vote finds the only candidate.
   var leaders = List.filled(ids.size, Size(0)), leads = List.filled(ids.size, 0)
-  for groups in draws {
+  for number, groups in draws {
+    invariant leaders.size == ids.size and leads.size == ids.size
+    invariant every unit in 0..ids.size {
+      is_vote(draws[..number], unit, leaders[unit], leads[unit])
+    }
+
     for unit, group in groups {
+      invariant leaders.size == ids.size and leads.size == ids.size
+      invariant every each in 0..unit {
+        is_vote(draws[..number + 1], each, leaders[each], leads[each])
+      }
+
+      invariant every each in unit..ids.size {
+        is_vote(draws[..number], each, leaders[each], leads[each])
+      }
+
+      proof one_more_vote(draws, number, unit, leaders[unit], leads[unit])
       if leads[unit] == 0 { leaders[unit] = group }
       leads[unit] += if leaders[unit] == group { 1 } else { -1 }
     }
   }
 
   var counts = List.filled(ids.size, 0)
-  for groups in draws {
-    for unit, group in groups { counts[unit] += Int(group == leaders[unit]) }
+  for number, groups in draws {
+    invariant counts.size == ids.size and every unit in 0..ids.size {
+      counts[unit] == times_in(draws[..number], unit, leaders[unit])
+    }
+
+    for unit, group in groups {
+      invariant counts.size == ids.size and every each in 0..ids.size {
+        counts[each]
+          == times_in(draws[..number], each, leaders[each])
+            + Int(each < unit and groups[each] == leaders[each])
+      }
+
+      counts[unit] += Int(group == leaders[unit])
+    }
   }
 
   cutoffs = group_cutoffs(draws.size, sizes, nearly_always)
@@ -112,12 +169,31 @@ pub fn fixed_units(
   warnings
 }
 
+// The number of different assignments in the first `end` draws.
+pub spec fn count_distinct(draws: [List<Size>], end: Int) -> Int {
+  if not (0 < end <= draws.size) { return 0 }
+  count_distinct(draws, end - 1)
+    + Int(every earlier in 0..end - 1 { draws[earlier] != draws[end - 1] })
+}
+
 // Returns the number of different assignments, if it's under `least` and the draws keep repeating
 // them. A short sample of a large set has few assignments too, but no repeats.
 pub fn few_assignments(draws: [List<Size>], least: Size) -> Int? {
+  spec distinct = count_distinct(draws, draws.size)
+
+  claim result == if 0 < distinct < least and distinct <= draws.size / 2 { distinct } else { none }
+
   var seen = Set<[Size]>()
-  for groups in draws {
+  for number, groups in draws {
+    invariant seen.size == count_distinct(draws, number) and (number == 0 or seen.size < least)
+    invariant every each in seen {
+      any earlier in 0..number { draws[earlier] == each }
+    }
+
+    invariant every earlier in 0..number { seen.has(draws[earlier]) }
+
     seen.add(groups)
+    proof distinct_only_grows(draws, number + 1, draws.size)
     if seen.size >= least { return none }
   }
 
@@ -136,7 +212,7 @@ pub fn can_judge(
     and group_cutoffs(draws, sizes, nearly_always).all(least => least is not none)
 }
 
-fn group_cutoffs(draws: Size, sizes: [Int], nearly_always: NearlyAlways) -> List<Size?> {
+pub fn group_cutoffs(draws: Size, sizes: [Int], nearly_always: NearlyAlways) -> List<Size?> {
   units = F64(sizes.sum())
   sizes.map(size => cutoff(draws, F64(size) / units, units * F64(sizes.size), nearly_always))
 }
@@ -153,16 +229,17 @@ fn pair_count(units: Int) -> F64 { F64(units) * F64(units - 1) / 2.0 }
 // luck, or sizes of 95 and 5 would be reported for thousands of pairs. It's none if no count is.
 fn cutoff(draws: Size, chance: F64, events: F64, nearly_always: NearlyAlways) -> Size? {
   claim if result is some(least) {
-    1 <= least <= draws
+    draws / 2 < least <= draws
       and F64(least) / F64(draws) >= nearly_always
       and is_beyond_luck(least, draws, chance, events)
   }
 
-  claim every count in 1..(result else draws + 1) {
+  claim every count in draws / 2 + 1..(result else draws + 1) {
     F64(count) / F64(draws) < nearly_always or not is_beyond_luck(count, draws, chance, events)
   }
 
-  for count in 1..=draws {
+  // Nearly always is more than half the time.
+  for count in draws / 2 + 1..=draws {
     if F64(count) / F64(draws) >= nearly_always and is_beyond_luck(count, draws, chance, events) {
       return count
     }

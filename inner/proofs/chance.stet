@@ -1,0 +1,27 @@
+// Lemmas for finding the fixed units, and for counting the different assignments.
+
+part of chance
+
+// What Boyer and Moore's vote keeps true. So no group but the leader can have over half the draws.
+spec fn is_vote(draws: [List<Size>], unit: Int, leader: Int, lead: Int) -> Bool {
+  lead >= 0 and every group: Size {
+    2 * times_in(draws, unit, group) <= draws.size + if group == leader { lead } else { -lead }
+  }
+}
+
+proof fn one_more_vote(draws: [List<Size>], number: Int, unit: Int, leader: Int, lead: Int) {
+  require 0 <= number < draws.size,
+    0 <= unit < draws[number].size,
+    is_vote(draws[..number], unit, leader, lead)
+
+  spec group = draws[number][unit]
+  spec next = if lead == 0 { Int(group) } else { leader }
+
+  claim is_vote(draws[..number + 1], unit, next, lead + if next == group { 1 } else { -1 })
+}
+
+proof fn distinct_only_grows(draws: [List<Size>], start: Int, end: Int) {
+  require 0 <= start <= end <= draws.size
+
+  claim count_distinct(draws, start) <= count_distinct(draws, end)
+}
