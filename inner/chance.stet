@@ -120,13 +120,12 @@ pub fn fixed_units(
   // Nearly always is more than half the time, so Boyer and Moore's vote finds the only candidate.
   var leaders = List.filled(ids.size, Size(0)), leads = List.filled(ids.size, 0)
   for number, groups in draws {
-    invariant leaders.size == ids.size and leads.size == ids.size
     invariant every unit in 0..ids.size {
       is_vote(draws[..number], unit, leaders[unit], leads[unit])
     }
 
     for unit, group in groups {
-      invariant leaders.size == ids.size and leads.size == ids.size
+      // The units before this one have had this draw's vote, and the rest haven't.
       invariant every each in 0..unit {
         is_vote(draws[..number + 1], each, leaders[each], leads[each])
       }
@@ -193,7 +192,6 @@ pub fn few_assignments(draws: [List<Size>], least: Size) -> Int? {
     invariant every earlier in 0..number { seen.has(draws[earlier]) }
 
     seen.add(groups)
-    proof distinct_only_grows(draws, number + 1, draws.size)
     if seen.size >= least { return none }
   }
 

@@ -18,8 +18,6 @@ pub fn Metric.new(take measurements: List<Text>, columns: [List<F64>], units: Si
 
   var scores = List<F64>()
   for unit in 0..units {
-    invariant scores.size == unit * columns.size
-
     for column in columns { scores.push(column[unit]) }
   }
 

@@ -50,11 +50,11 @@ pub fn together(draws: [List<Size>], units: Size, group_count: Size, least: Size
 
   var tallies = List<Tally>()
   for first in 0..units {
-    invariant every earlier in 0..first { lists_partners(tallies, draws, least, earlier, units) }
-
     row = rows[first * width..][..width]
     for second in first + 1..units {
       invariant every earlier in 0..first { lists_partners(tallies, draws, least, earlier, units) }
+
+      // This unit's partners are listed as far as the search has come.
       invariant lists_partners(tallies, draws, least, first, second)
 
       other = rows[second * width..][..width]

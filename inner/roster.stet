@@ -62,9 +62,6 @@ pub fn first_repeat(names: [Text]) -> Text? {
       any earlier in 0..at { names[earlier] == each }
     }
 
-    invariant every earlier in 0..at { seen.has(names[earlier]) }
-    invariant are_unique(names[..at])
-
     if seen.has(name) { return name }
     seen.add(name)
   }

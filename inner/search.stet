@@ -69,8 +69,8 @@ pub fn sample(dealer: Dealer, limits: [Limit], seed: u64, wanted: Size, budget: 
 
   var draws = List<List<Size>>(), tried: Size = 0
   while draws.size < wanted {
+    // Each search resumes just after the last draw that passed, so none is skipped or repeated.
     invariant draws == passing_comparisons(dealer, limits, seed, tried)
-    invariant tried == 0 or passing_comparisons(dealer, limits, seed, tried - 1).size < wanted
 
     next = first_passing(dealer, limits, seed, :comparison, tried, budget)
     prove every end in tried..=(next?.number else budget) {

@@ -90,17 +90,8 @@ pub fn measure(roster: Roster, tiers: [Tier]) -> Measured fails Problem {
       every name in tiers[earlier].measurements { roster.measurements.has(name) }
     }
 
-    invariant every name in roster.measurements {
-      times_used(metrics, name) + times_named(set_aside, name)
-        == listed_in(tiers[..index]).count_of(name)
-    }
-
     invariant metrics.size == index and every at, metric in metrics {
       every name in metric.measurements { tiers[at].measurements.has(name) }
-    }
-
-    invariant every each in set_aside {
-      each.reason is not :in_no_tier and is_listed(tiers, each.measurement)
     }
 
     var used = List<Text>(), columns = List<List<F64>>()
@@ -112,9 +103,6 @@ pub fn measure(roster: Roster, tiers: [Tier]) -> Measured fails Problem {
       }
 
       invariant every name in used { tier.measurements.has(name) }
-      invariant every each in set_aside {
-        each.reason is not :in_no_tier and is_listed(tiers, each.measurement)
-      }
 
       at = roster.measurements.find(measurement) else fail :unknown_measurement(measurement)
       match basis.add(roster.units.map(unit => unit.values[at])) {
@@ -140,10 +128,6 @@ pub fn measure(roster: Roster, tiers: [Tier]) -> Measured fails Problem {
     invariant every at, name in roster.measurements {
       times_used(metrics, name) + times_named(set_aside, name)
         == Int(at < done or is_listed(tiers, name))
-    }
-
-    invariant every each in set_aside {
-      (each.reason is :in_no_tier) != is_listed(tiers, each.measurement)
     }
 
     if not tiers.any(tier => tier.measurements.has(measurement)) {

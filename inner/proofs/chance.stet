@@ -19,9 +19,3 @@ proof fn one_more_vote(draws: [List<Size>], number: Int, unit: Int, leader: Int,
 
   claim is_vote(draws[..number + 1], unit, next, lead + if next == group { 1 } else { -1 })
 }
-
-proof fn distinct_only_grows(draws: [List<Size>], start: Int, end: Int) {
-  require 0 <= start <= end <= draws.size
-
-  claim count_distinct(draws, start) <= count_distinct(draws, end)
-}

@@ -2,6 +2,7 @@
 
 part of limits
 
+// The survivors of one more tier are those of the earlier tiers that are within its threshold.
 proof fn one_more_tier(dealer: Dealer, limits: [Limit], limit: Limit, seed: u64, draws: Size) {
   require limit.sizes == dealer.sizes, every each in limits { each.sizes == dealer.sizes }
 
@@ -30,6 +31,4 @@ proof fn counts_around(distances: [F64], sorted: [F64], at: Int) {
 
   prove sorted[..at + 1].count(distance => distance <= sorted[at]) == at + 1
   prove sorted[at..].count(distance => distance < sorted[at]) == 0
-  prove sorted.count(distance => distance < sorted[at]) <= at
-  prove sorted.count(distance => distance <= sorted[at]) > at
 }

@@ -31,12 +31,14 @@ spec fn differing_lanes(a: [u64], b: [u64], start: Int, end: Int) -> u64 {
   differing_lanes(a, b, start, end - 1) | ((a.get(end - 1) else 0) ^ (b.get(end - 1) else 0))
 }
 
+// What `count_apart` has counted after this many blocks.
 spec fn lanes_apart(a: [u64], b: [u64], blocks: Int, bits: Int) -> Int {
   if blocks <= 0 { return 0 }
   start = (blocks - 1) * bits
   lanes_apart(a, b, blocks - 1, bits) + differing_lanes(a, b, start, start + bits).count_ones()
 }
 
+// So the count can stop as soon as it's too high.
 proof fn apart_only_grows(a: [u64], b: [u64], some_blocks: Int, blocks: Int, bits: Int) {
   require some_blocks <= blocks
 
@@ -64,6 +66,7 @@ proof fn apart_or_together(draws: [List<Size>], first: Int, second: Int, end: In
   if end > 0 { apart_or_together(draws, first, second, end - 1) }
 }
 
+// Two groups' indexes differ exactly when one of their low bits does.
 proof fn low_bits_differ(x: u64, y: u64, bits: Int) {
   require 0 <= bits < 63, x < 1 << bits, y < 1 << bits
 
@@ -85,6 +88,7 @@ proof fn differ_below_is(x: u64, y: u64, bits: Int) {
   if bits > 0 { differ_below_is(x, y, bits - 1) }
 }
 
+// A lane differs when one of the bits that have been compared does.
 proof fn lane_differs(
   draws: [List<Size>],
   first: Int,
@@ -109,13 +113,10 @@ proof fn lane_differs(
 
   if done > 0 {
     lane_differs(draws, first, second, a, b, blocks, bits, block, done - 1, k)
-    at = block * bits + done - 1
-    prove 0 <= at < a.size and at / bits == block and at % bits == done - 1
-    prove is_word(a[at], draws, first, block, done - 1)
-      and is_word(b[at], draws, second, block, done - 1)
   }
 }
 
+// If a word has a bit set for each draw that puts two units apart, its ones count those draws.
 proof fn word_counts_draws(
   draws: [List<Size>],
   first: Int,
@@ -136,7 +137,6 @@ proof fn word_counts_draws(
 
   if lanes > 0 {
     word_counts_draws(draws, first, second, word, start, lanes - 1)
-    prove Int((word >> (lanes - 1)) & 1) == Int(has_bit(word, lanes - 1))
   }
 }
 
@@ -177,10 +177,10 @@ proof fn blocks_count_draws(
     }
 
     word_counts_draws(draws, first, second, word, block * 64, 64)
-    prove word.count_ones() == count_ones(word, 64)
   }
 }
 
+// This is what `together` relies on.
 proof fn rows_count_draws(
   draws: [List<Size>],
   first: Int,
