@@ -153,8 +153,7 @@ pub fn Design.compare(self, seed: u64, comparing: Comparing = Comparing {}) -> C
     chance.misses_no_unit(result.warnings, result.draws, @ids, group, result.draws.size)
   }) or result.warnings.has(:too_few_comparisons(result.draws.size))
 
-  claim result.draws.is_empty()
-    or chance.count_distinct(result.draws, result.draws.size) >= comparing.least_distinct
+  claim chance.count_distinct(result.draws, result.draws.size) >= comparing.least_distinct
     or not result.warnings.is_empty()
 
   claim every tier, limit in @limits { result.warnings.has(:idle_tier(tier)) == limit.is_idle() }

@@ -43,6 +43,17 @@ test "a pilot that's too small for its limits is refused" {
   expect freeze(roster, [5, 5], two_tiers, 1, pilot_draws: each(0, 99)) fails :pilot_too_small(100)
   expect freeze(roster, [5, 5], two_tiers, 1, pilot_draws: 100) succeeds
 
+  // The number that's needed is 10 / keep, to the nearest draw.
+  for (keep, needed) in [(0.3, 33), (0.15, 67)] {
+    expect freeze(
+      roster,
+      [5, 5],
+      [Tier { measurements: ["sales"], keep }],
+      1,
+      pilot_draws: 10,
+    ) fails :pilot_too_small(needed)
+  }
+
   tiny = [Tier { measurements: ["sales"], keep: 1e-300 }]
   expect freeze(roster, [5, 5], tiny, 1) fails :pilot_too_small(Int.max_value())
 }
@@ -290,7 +301,8 @@ test "the pairs are just those that reach the share that's asked for" {
   }
 
   expect comparison.together == expected
-  expect nearly_always > 0.7 or not expected.is_empty()
+  expect comparison.warnings.has(:joined_pairs(expected.size)) == not expected.is_empty()
+  expect nearly_always > 0.7 or expected.size >= 2
 }
 
 test "pairs that only the group sizes keep together aren't reported" {
@@ -353,6 +365,12 @@ test "a tier with so many measurements that every draw ties is warned of" {
   tiers = [Tier { measurements: ["sales", "area", "staff"], keep: 0.1 }]
   design = freeze(stores(4, 1), [2, 2], tiers, 1, pilot_draws: 200)
   expect design.compare(2).warnings == [:idle_tier(0), :few_assignments(6)]
+}
+
+test "a tier that rejected even one pilot draw isn't idle" {
+  tiers = [Tier { measurements: ["sales"], keep: 0.999 }]
+  design = freeze(stores(40, 1), [20, 20], tiers, 1, pilot_draws: 1000)
+  expect design.limits[0].kept == 0.999 and design.compare(2).warnings.is_empty()
 }
 
 test "a tier that was asked to keep everything isn't idle" {

@@ -205,6 +205,8 @@ pub fn can_judge(
   nearly_always: NearlyAlways,
   least_distinct: Size,
 ) -> Bool {
+  claim if result { draws > 0 }
+
   draws / 2 >= least_distinct
     and pair_cutoff(draws, sizes, nearly_always) is not none
     and group_cutoffs(draws, sizes, nearly_always).all(least => least is not none)

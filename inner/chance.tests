@@ -6,6 +6,11 @@ test "with ordinary sizes, the cutoff is just the share that's asked for" {
   expect pair_cutoff(1000, [1, 1, 1], 0.9) == 900
 }
 
+test "nearly always is more than half the time, and at most all of it" {
+  expect NearlyAlways.of(each(0.500001, 1.0)) is not none
+  expect NearlyAlways.of(each(0.5, 1.000001, F64.nan())) is none
+}
+
 test "the cutoff rises where luck would reach it" {
   // With no limits, a pair is together in 904 of 1000 draws, give or take 9.
   expect pair_cutoff(1000, [95, 5], 0.9) is some(count) and 940 <= count <= 955
