@@ -5,6 +5,7 @@
 - **What is a balance limit?** The share of draws that a tier keeps, out of those that passed the tiers before it. The pilot turns that share into a threshold on the distance.
 - **Which budget withholds the assignment?** The real draw's. Comparison draws have a budget of their own, and running out of that gives a warning, since throwing away a fair assignment would invite a second try.
 - **How much lost chance is too much?** The spec gives no numbers. README.md lists the ones chosen, and a caller can change them. Pairs that are nearly always apart aren't reported, since the spec doesn't ask, and splitting up the largest units is what the limits are for.
+- **Should rule 7 cover a pair that luck could explain?** Today it doesn't. With sizes of 95 and 5 and 1000 comparison draws, a pair is reported from 94.8%, so one that the limits raise from 90% to 94% gets neither a report nor a warning. Very few comparison draws raise the cutoff in the same way. Warning whenever the cutoff is above `nearly_always` would close that gap, but would make every design with such sizes `:warned`.
 
 ## Rules that must always hold
 1. Every unit is in one group, and every group has exactly the size that I asked for.

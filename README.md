@@ -66,19 +66,27 @@ Pairs and units aren't reported if the group sizes and luck explain them, as for
 
 ## What's proved, and what's tested
 Proved, for every call that returns:
-- In the assignment and each comparison draw, every unit has one group, and each group has exactly the size that was asked for. `members` agrees with `groups`.
-- The assignment is the first of its seed's draws whose distance is within every tier's threshold, whatever the comparison settings. Each comparison draw is within the same thresholds.
-- The outcome is `:exhausted` exactly when no draw within the budget passes.
-- The outcome is never `:assigned` if a pair was reported, there's a warning, or comparison draws are missing. Finding the pairs, and the other reasons to warn, is only tested.
+- **Sizes.** In the assignment and each comparison draw, every unit has one group, and each group has exactly the size that was asked for. `members` agrees with `groups`.
+- **The draw.** The assignment is the first of its seed's draws whose distance is within every tier's threshold, whatever the comparison settings. The outcome is `:exhausted` exactly when no draw within the budget passes.
+- **Thresholds.** Each is a margin above the distance that keeps the share `keep`, to the nearest draw, of the seed's pilot draws that passed the earlier tiers. A `keep` of 1 gives an infinite one, and `kept` is the share that passed. The proof leaves out a distance that's NaN. That there's never one is only tested, and so is the size of the margin.
+- **Measurements.** Each is either used by the tier that lists it or named in `set_aside`, exactly once. It's called `in_no_tier` exactly when no tier lists it. Telling whether it's constant or redundant is only tested.
+- **Comparison draws.** They're the first that pass the same thresholds, in order and with none skipped, from the seed's comparison stream. There are as many as were asked for, unless their budget ran out.
+- **Pairs.** `together` has every pair that shares a group in at least a cutoff number of the comparison draws, with its true share, and no other pair. The cutoff, which comes from `nearly_always` and the allowance for luck, is only tested.
+- **Warnings.** Whatever the cutoffs are, a pair that was never apart in the comparison draws is reported, and so is a unit that never changed groups, or else you get `too_few_comparisons`. The outcome is never `:assigned` if a pair was reported, there's a warning, comparison draws are missing, or they hold fewer than `least_distinct` different assignments.
+- **Refusals.** `freeze` refuses every roster, list of sizes or list of tiers that breaks the rules in NOTES.md, and refuses others only with `pilot_too_small`. How many pilot draws it asks for is only tested. `limit.distance` fails exactly when it isn't given an assignment with the design's sizes.
 
-The compiler keeps the thresholds frozen: callers can only read them, and `draw` can't change a `Design`.
+These proofs take the distance and the shuffle as the code computes them. They don't show that `freeze`, `compare` or `draw` can't panic: indexes and sums that aren't proved are checked at run time, and so is the range of `nearly_always`.
+
+The compiler keeps the thresholds frozen: callers can only read them, and `draw` can't change a `Design`. test/frozen.sh checks that a caller's attempts to change one are refused.
 
 Only tested:
 - That the distance is the Mahalanobis distance, against a textbook version with a covariance matrix.
-- That thresholds keep the share that was asked for, and that some draw passes them all.
-- Which measurements are set aside, and that they change no distance.
+- That some draw passes all the thresholds, and that they're the chi-squared quantiles on a large roster.
+- Which measurements are constant or redundant, on both sides of each tolerance, and that they change no trial.
 - That every passing assignment is equally likely, and the variance that's left is what theory predicts.
-- The pair counts, against a plain loop, each warning, and each refusal of bad input.
+- That the pilot, real and comparison streams share no draws, that all 64 bits of a seed count, and that known seeds replay the same trial.
+- That luck reaches a pair's cutoff at most 1% of the time, against the exact binomial distribution.
+- That a roomy design gets no warnings, when a tier is idle, and which `Problem` each refusal gives.
 
 ## Time and memory
 Most of the time goes to the comparison draws, and grows as the limits get stricter. With the defaults and limits that keep 1% of draws, 200 units take a quarter of a second. With 20 measurements, 10,000 units take 12 s and 80 MB, and 50,000 take under two minutes and 400 MB.
