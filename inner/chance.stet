@@ -120,6 +120,7 @@ pub fn fixed_units(
   // Nearly always is more than half the time, so Boyer and Moore's vote finds the only candidate.
   var leaders = List.filled(ids.size, Size(0)), leads = List.filled(ids.size, 0)
   for number, groups in draws {
+    // For each unit, only its leader can have over half of the draws so far.
     invariant every unit in 0..ids.size {
       is_vote(draws[..number], unit, leaders[unit], leads[unit])
     }
