@@ -341,6 +341,15 @@ test "an outlier that only the larger group can absorb is warned of" {
   expect design.compare(2).warnings == [:fixed_unit("u29", 1, 1.0)]
 }
 
+test "an outlier that can never get the smallest of three groups is warned of" {
+  sales = List.filled_by(19, at => 100.0 + 10.0 * F64(at)) + [2000.0]
+  tiers = [Tier { measurements: ["sales"], keep: 0.1 }]
+  design = freeze(roster_of([("sales", sales)]), [8, 8, 4], tiers, 1)
+  comparison = design.compare(2)
+  expect comparison.draws.all(groups => groups[19] != 2)
+  expect not comparison.warnings.is_empty()
+}
+
 test "limits that leave few assignments are warned of" {
   // Just 36 assignments put two of the four towns in each group.
   roster = roster_of([("town", [1.0, 1.0, 1.0, 1.0, 0.0, 0.0, 0.0, 0.0])])
