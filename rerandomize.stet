@@ -156,6 +156,14 @@ pub fn Design.compare(self, seed: u64, comparing: Comparing = Comparing {}) -> C
   claim chance.count_distinct(result.draws, result.draws.size) >= comparing.least_distinct
     or not result.warnings.is_empty()
 
+  // With no warning, every unit could have had any group. Groups of one size count together, since
+  // the limits can't tell them apart.
+  claim if result.warnings.is_empty() {
+    every size in @sizes() {
+      every unit in 0..@ids.size { chance.times_in_size(result.draws, @sizes(), unit, size) > 0 }
+    }
+  }
+
   claim every tier, limit in @limits { result.warnings.has(:idle_tier(tier)) == limit.is_idle() }
   claim result.together.is_empty() or not result.warnings.is_empty()
   claim result.draws.size == comparing.draws or not result.warnings.is_empty()

@@ -1,3 +1,4 @@
+import random
 import ./inner/samples { roster_of, stores }
 import ./inner/textbook
 
@@ -348,6 +349,27 @@ test "an outlier that can never get the smallest of three groups is warned of" {
   comparison = design.compare(2)
   expect comparison.draws.all(groups => groups[19] != 2)
   expect not comparison.warnings.is_empty()
+}
+
+type GroupSize = Int where 1 <= it <= 8
+
+// This looks at each group by itself, where the claim on `compare` counts equal groups together.
+test "with no warning, every unit gets every group in some draw" (
+  drawn: [GroupSize; 4],
+  has_four_groups: Bool,
+  seed: u64,
+) {
+  sizes = drawn[..if has_four_groups { 4 } else { 3 }].map(size => Int(size))
+  var rng = random.new(seed)
+  sales = List.filled_by(sizes.sum(), _ => rng.normal().exp())
+  tiers = [Tier { measurements: ["sales"], keep: 0.25 }]
+  design = freeze(roster_of([("sales", sales)]), sizes, tiers, seed, pilot_draws: 100)
+  comparison = design.compare(seed, Comparing { draws: 400 })
+  if not comparison.warnings.is_empty() { return }
+
+  for unit in 0..sales.size {
+    expect Set.of(comparison.draws.map(groups => groups[unit])).size == sizes.size
+  }
 }
 
 test "limits that leave few assignments are warned of" {

@@ -169,6 +169,11 @@ pub fn fixed_units(
   warnings
 }
 
+// The number of draws that put a unit in a group of this size.
+pub spec fn times_in_size(draws: [List<Size>], sizes: [Int], unit: Int, size: Int) -> Int {
+  draws.count(groups => groups.get(unit) is some(group) and sizes.get(group) == size)
+}
+
 // The number of different assignments in the first `end` draws.
 pub spec fn count_distinct(draws: [List<Size>], end: Int) -> Int {
   if not (0 < end <= draws.size) { return 0 }
