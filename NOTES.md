@@ -15,6 +15,7 @@
 5. A constant or redundant measurement is named, and has no effect on which draws pass.
 6. Comparison draws meet the same sizes and thresholds as my real draw, and asking for them doesn't change it.
 7. If the limits nearly always put two units together, I'm told, or else I'm warned that the comparison draws are too few to tell.
+8. If the limits leave a unit no chance of some group, I'm warned.
 
 ## Other rules
 - There have to be two or more groups, of at least one unit each, whose sizes add up to the roster.
@@ -27,5 +28,5 @@
 - The pilot, the real draw and the comparison draws use separate random numbers, even if they're given one seed.
 - Comparison draws may repeat each other or the real assignment. Two assignments that only swap equal groups count as different.
 - A pair or a unit is reported only if, with no limits, luck would take any of them that far at most 1% of the time.
-- Comparison draws are too few to judge if there are under twice `least_distinct`, or if even a pair or a unit that never varied wouldn't be reported.
+- Comparison draws are too few to judge if there are under twice `least_distinct`, or if even a pair that was never apart, or a unit that always or never got a group, wouldn't be reported. Groups of one size count together for never.
 - `nearly_always` has to be above 0.5 and at most 1.

@@ -198,6 +198,25 @@ pub fn Design.compare(self, seed: u64, comparing: Comparing = Comparing {}) -> C
   if not together.is_empty() { warnings.push(:joined_pairs(together.size)) }
   warnings.append(chance.fixed_units(draws, @ids, @sizes(), comparing.nearly_always))
 
+  // With two groups, a unit that's shut out of one has just been reported as fixed in the other.
+  if @sizes().size != 2 {
+    warnings.append(chance.shut_out_units(draws, @ids, @sizes(), comparing.nearly_always))
+  }
+
+  proof if warnings.is_empty() and @sizes().size == 2 {
+    prove every group in 0..2 {
+      every unit in 0..@ids.size { chance.times_in(draws, unit, group) < draws.size }
+    }
+
+    prove every group in 0..2 {
+      every unit in 0..@ids.size {
+        chance.times_in_size(draws, @sizes(), unit, @sizes()[group]) > 0
+      }
+    } by {
+      chance.in_one_of_two(draws, @sizes(), @ids.size, unit, group)
+    }
+  }
+
   Comparison { draws, tried, together, warnings }
 }
 

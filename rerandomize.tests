@@ -348,7 +348,15 @@ test "an outlier that can never get the smallest of three groups is warned of" {
   design = freeze(roster_of([("sales", sales)]), [8, 8, 4], tiers, 1)
   comparison = design.compare(2)
   expect comparison.draws.all(groups => groups[19] != 2)
-  expect not comparison.warnings.is_empty()
+
+  // The smallest store is squeezed out too, from the 200 draws that the sizes would give it.
+  expect comparison.draws.count(groups => groups[0] == 2) == 85
+  expect comparison.warnings == [:shut_out("u0", 4, 0.085), :shut_out("u19", 4, 0.0)]
+}
+
+test "groups that are small and many get no warning just for that" {
+  sizes = List.filled(40, 2) + List.filled(each(0, 40), 3)
+  expect freeze(stores(sizes.sum(), 1), sizes, [], 1).compare(2).warnings.is_empty()
 }
 
 type GroupSize = Int where 1 <= it <= 8

@@ -16,6 +16,7 @@ pub data Pair { first: Text, second: Text, share: F64 }
 pub type Warning =
   | joined_pairs(count: Int)
   | fixed_unit(unit: Text, group: Int, share: F64)
+  | shut_out(unit: Text, group_size: Int, share: F64)
   | few_assignments(distinct: Int)
   | too_few_comparisons(found: Int)
   | idle_tier(Int)
@@ -25,7 +26,9 @@ pub Warning is Shown {
     match self {
       :joined_pairs(count) => "{count.with_noun("pair is", "pairs are")} nearly always together"
       :fixed_unit(unit, group, share) =>
-        "{unit} is in group {group} in {(100.0 * share).to_fixed(1)}% of the comparison draws"
+        "{unit} is in group {group} in {percent(share)} of the comparison draws"
+      :shut_out(unit, group_size, share) =>
+        "{unit} is in a group of {group_size} in just {percent(share)} of the comparison draws"
       :few_assignments(distinct) =>
         "the comparison draws hold only {distinct.with_noun("assignment", "different assignments")}"
       :too_few_comparisons(found) =>
@@ -34,6 +37,8 @@ pub Warning is Shown {
     }
   }
 }
+
+fn percent(share: F64) -> Text { "{(100.0 * share).to_fixed(1)}%" }
 
 // Whether `found` has every pair that shares a group in at least `least` draws.
 pub spec fn misses_no_pair(found: [Pair], draws: [List<Size>], ids: [Text], least: Int) -> Bool {
@@ -174,6 +179,54 @@ pub spec fn times_in_size(draws: [List<Size>], sizes: [Int], unit: Int, size: In
   draws.count(groups => groups.get(unit) is some(group) and sizes.get(group) == size)
 }
 
+// Returns a warning for each unit that nearly never gets a group of some size, less often than the
+// sizes explain. An outlier that moves between the larger groups isn't fixed, but may have no
+// chance of the smallest. Equal groups are equally likely for any unit, so they count together.
+pub fn shut_out_units(
+  draws: [List<Size>],
+  ids: [Text],
+  sizes: [Int],
+  nearly_always: NearlyAlways,
+) -> List<Warning> {
+  proved require are_draws(draws, ids.size, sizes.size)
+
+  claim every warning in result { warning is :shut_out(_, _, _) }
+  claim if result.is_empty() {
+    every size in sizes {
+      shut_out_cutoff(draws.size, sizes, size, nearly_always) is none
+        or every unit in 0..ids.size { times_in_size(draws, sizes, unit, size) > 0 }
+    }
+  }
+
+  var warnings = List<Warning>()
+  distinct = Set.of(sizes).keys()
+  for done, size in distinct {
+    invariant if warnings.is_empty() {
+      every each in distinct[..done] {
+        shut_out_cutoff(draws.size, sizes, each, nearly_always) is none
+          or every unit in 0..ids.size { times_in_size(draws, sizes, unit, each) > 0 }
+      }
+    }
+
+    least = shut_out_cutoff(draws.size, sizes, size, nearly_always) else continue
+    spec before = warnings.size
+    for unit, id in ids {
+      invariant warnings.size >= before
+      invariant if warnings.is_empty() {
+        every each in 0..unit { times_in_size(draws, sizes, each, size) > 0 }
+      }
+
+      count = draws.count(groups => sizes[groups[unit]] == size)
+      prove count == times_in_size(draws, sizes, unit, size)
+      if draws.size - count >= least {
+        warnings.push(:shut_out(id, size, F64(count) / F64(draws.size)))
+      }
+    }
+  }
+
+  warnings
+}
+
 // The number of different assignments in the first `end` draws.
 pub spec fn count_distinct(draws: [List<Size>], end: Int) -> Int {
   if not (0 < end <= draws.size) { return 0 }
@@ -211,16 +264,26 @@ pub fn can_judge(
   nearly_always: NearlyAlways,
   least_distinct: Size,
 ) -> Bool {
-  claim if result { draws > 0 }
+  claim if result { draws > 0 and draws / 2 >= least_distinct }
 
   draws / 2 >= least_distinct
     and pair_cutoff(draws, sizes, nearly_always) is not none
     and group_cutoffs(draws, sizes, nearly_always).all(least => least is not none)
+    and Set.of(sizes).all(size => shut_out_cutoff(draws, sizes, size, nearly_always) is not none)
 }
 
 pub fn group_cutoffs(draws: Size, sizes: [Int], nearly_always: NearlyAlways) -> List<Size?> {
   units = F64(sizes.sum())
   sizes.map(size => cutoff(draws, F64(size) / units, units * F64(sizes.size), nearly_always))
+}
+
+// Returns the fewest draws in which a unit has to miss the groups of this size.
+pub fn shut_out_cutoff(draws: Size, sizes: [Int], size: Int, nearly_always: NearlyAlways) -> Size? {
+  claim if result is some(least) { least <= draws }
+
+  units = F64(sizes.sum())
+  elsewhere = F64(sizes.filter(other => other != size).sum())
+  cutoff(draws, elsewhere / units, units * F64(Set.of(sizes).size), nearly_always)
 }
 
 pub fn pair_cutoff(draws: Size, sizes: [Int], nearly_always: NearlyAlways) -> Size? {

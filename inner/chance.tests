@@ -76,6 +76,10 @@ test "each kind of warning has its own least number of draws" {
   sizes = each([97, 3], [3, 97])
   expect pair_cutoff(325, sizes, 0.9) is not none
   expect not can_judge(325, sizes, 0.9, 100) and can_judge(326, sizes, 0.9, 100)
+
+  // One of 100 units misses a group of 2 by luck 490 times running just over 1% of the time, when
+  // each of the two sizes is counted.
+  expect not can_judge(490, [49, 49, 2], 0.9, 100) and can_judge(491, [49, 49, 2], 0.9, 100)
 }
 
 test "assignments are few only if the draws keep repeating them" {
@@ -101,10 +105,32 @@ test "a unit is fixed from exactly the share that's asked for, wherever its miss
   expect fixed_units(draws, ["a", "b", "c"], [1, 1, 1], 0.9) == expected
 }
 
+test "a unit is shut out from exactly the share that's asked for, with equal groups as one" {
+  hits = each(0, 20, 21)
+  draws = List.filled_by(200, number => {
+    // The first unit gets a group of 1 in just `hits` draws, and the others take turns.
+    first = Size(if number < hits { number % 2 * 2 } else { 1 })
+    var groups: List<Size> = [0, 1, 1, 2]
+    groups.swap(0, groups.find(first) else panic("each group has a place"))
+    groups.swap(1, 1 + number % 3)
+    groups.swap(2, 2 + number / 3 % 2)
+    groups
+  })
+
+  expected: List<Warning> = if hits <= 20 { [:shut_out("a", 1, F64(hits) / 200.0)] } else { [] }
+  expect shut_out_units(draws, ["a", "b", "c", "d"], [1, 2, 1], 0.9) == expected
+}
+
+test "missing a group takes as many draws as being fixed in the only other one" {
+  expect shut_out_cutoff(1000, [95, 5], 5, 0.9) == 978
+  expect shut_out_cutoff(1000, [95, 5], 95, 0.9) == 900
+}
+
 test "each warning reads as a sentence" {
   warnings: List<Warning> = [
     :joined_pairs(1),
     :fixed_unit("Elm", 1, 0.987),
+    :shut_out("Oak", 4, 0.012),
     :few_assignments(6),
     :too_few_comparisons(3),
     :idle_tier(0),
@@ -112,6 +138,7 @@ test "each warning reads as a sentence" {
   expect warnings.map(warning => "{warning}") == [
     "1 pair is nearly always together",
     "Elm is in group 1 in 98.7% of the comparison draws",
+    "Oak is in a group of 4 in just 1.2% of the comparison draws",
     "the comparison draws hold only 6 different assignments",
     "too few comparison draws (3) to judge how much chance is left",
     "tier 0 rejected no pilot draw, so it does little or nothing",

@@ -19,3 +19,15 @@ proof fn one_more_vote(draws: [List<Size>], number: Int, unit: Int, leader: Int,
 
   claim is_vote(draws[..number + 1], unit, next, lead + if next == group { 1 } else { -1 })
 }
+
+// With two groups, a unit that isn't always in the other one is sometimes in this one.
+pub proof fn in_one_of_two(draws: [List<Size>], sizes: [Int], units: Int, unit: Int, group: Int) {
+  require sizes.size == 2, are_draws(draws, units, 2), 0 <= unit < units, 0 <= group < 2
+
+  claim times_in_size(draws, sizes, unit, sizes[group]) + times_in(draws, unit, 1 - group)
+    >= draws.size
+
+  if draws.size > 0 {
+    in_one_of_two(draws[..draws.size - 1], sizes, units, unit, group)
+  }
+}
