@@ -108,6 +108,21 @@ test "constant and redundant measurements change nothing about the trial" (seed:
   expect found.comparison.warnings == [:idle_tier(0), :idle_tier(3), :too_few_comparisons(5)]
 }
 
+test "a total that's 100% for every store is set aside as constant" {
+  var rng = random.new(1)
+  totals = List.filled_by(200, _ => {
+    departments = List.filled_by(30, _ => rng.float())
+    sales = departments.sum()
+    var total = 0.0
+    for department in departments { total += 100.0 * department / sales }
+    total
+  })
+
+  tiers = [Tier { measurements: ["total"], keep: 0.5 }]
+  design = freeze(roster_of([("total", totals)]), [100, 100], tiers, 1, pilot_draws: 100)
+  expect design.set_aside == [SetAside { measurement: "total", reason: :constant }]
+}
+
 test "a design names what it uses and what it sets aside" {
   roster =
     roster_of([("open", [1.0, 1.0, 1.0]), ("feet", [3.0, 6.0, 12.0]), ("yards", [1.0, 2.0, 4.0])])
