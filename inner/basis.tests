@@ -42,6 +42,30 @@ test "a measurement that differs only by rounding is constant" {
   expect basis.add([0.3, 0.1 + 0.2, 0.3]) == :constant
 }
 
+type Parts = Int where 2 <= it <= 100
+
+test "a whole that's split into parts and added up again is constant" (parts: Parts, seed: u64) {
+  var rng = random.new(seed), basis = Basis()
+  whole = (10.0 * rng.normal()).exp()
+  totals = List.filled_by(50, _ => {
+    weights = List.filled_by(parts, _ => rng.normal().exp())
+    all_weights = weights.sum()
+    var total = 0.0
+    for weight in weights { total += whole * weight / all_weights }
+    total
+  })
+
+  expect basis.add(totals) == :constant
+}
+
+test "whether a measurement is constant doesn't depend on the roster's order" {
+  steps = each(0..=40)
+  values = List.filled_by(3, at => F64.from_bits(F64(100).bits() + u64(at * steps)))
+  var sorted = Basis(), middle_first = Basis()
+  expect (sorted.add(values) == :constant)
+    == (middle_first.add([values[1], values[0], values[2]]) == :constant)
+}
+
 test "a measurement is constant up to four steps of a float, and no further" {
   start = each(1.0, -1.5, 1e-300, 3e300)
   steps = each(0..=8)
