@@ -24,7 +24,7 @@
 - No tiers at all gives plain randomization. A `keep` of 1 gives an infinite threshold, and a tier whose measurements were all set aside passes every draw.
 - A pilot is refused unless about 10 of its draws should pass every tier. The refusal says how many are needed.
 - A threshold is the distance of the last pilot draw that's kept, with 1e-9 added to its square root so that rounding can't split a tie.
-- A measurement is constant if its values differ only in their last two or three bits, and redundant if earlier ones explain all but 1e-7 of its standard deviation. So a total that was rounded, as to cents, usually counts as a measurement of its own.
+- A measurement is constant if its values are all within 32 steps of a float of each other, which is about 14 digits, and redundant if earlier ones explain all but 1e-7 of its standard deviation. So a total that was rounded, as to cents, usually counts as a measurement of its own.
 - The pilot, the real draw and the comparison draws use separate random numbers, even if they're given one seed.
 - Comparison draws may repeat each other or the real assignment. Two assignments that only swap equal groups count as different.
 - A pair or a unit is reported only if, with no limits, luck would take any of them that far at most 1% of the time.

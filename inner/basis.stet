@@ -7,9 +7,9 @@ import math
 // A measurement is redundant if earlier ones explain all but this share of its standard deviation.
 const redundancy_tolerance = 1e-7
 
-// Values that differ by less than this share of the largest are the same apart from rounding, as
-// 0.1 + 0.2 and 0.3 are.
-const rounding = 2.0 * F64.epsilon()
+// Scaled values that span no more than this, which is 32 steps of a float, are the same apart from
+// rounding. That's enough for totals of a hundred percentages each.
+const rounding = 16.0 * F64.epsilon()
 
 // Each direction has an item for each unit, a mean of 0 and a length of 1, and is at right angles
 // to the others.
@@ -27,7 +27,7 @@ pub fn Basis.add(edit self, values: [F64]) -> Added {
   claim if result is not :scores(_) { identical(self, old self) }
 
   var rest = scaled_below_one(values)
-  if rest.all(value => value.is_near(rest[0], rounding)) { return :constant }
+  if span(rest) <= rounding { return :constant }
   center(edit rest)
   spread = length(rest)
 
@@ -53,6 +53,16 @@ fn scaled_below_one(values: [F64]) -> List<F64> {
   for value in values { largest = max(largest, value.abs()) }
   (_, exponent) = largest.frexp()
   values.map(value => value.ldexp(-exponent))
+}
+
+fn span(values: [F64]) -> F64 {
+  var least = values[0], most = values[0]
+  for value in values {
+    least = min(least, value)
+    most = max(most, value)
+  }
+
+  most - least
 }
 
 fn center(edit values: [F64]) {

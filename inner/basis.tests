@@ -66,12 +66,12 @@ test "whether a measurement is constant doesn't depend on the roster's order" {
     == (middle_first.add([values[1], values[0], values[2]]) == :constant)
 }
 
-test "a measurement is constant up to four steps of a float, and no further" {
+test "a measurement is constant up to 32 steps of a float, and no further" {
   start = each(1.0, -1.5, 1e-300, 3e300)
-  steps = each(0..=8)
+  steps = each(0..=40)
   var basis = Basis()
   added = basis.add([start, start, F64.from_bits(start.bits() + u64(steps))])
-  expect (added == :constant) == (steps <= 4)
+  expect (added == :constant) == (steps <= 32)
 }
 
 test "a measurement is redundant if at most 1e-7 of its standard deviation is new" {
