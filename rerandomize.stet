@@ -203,6 +203,7 @@ pub fn Design.compare(self, seed: u64, comparing: Comparing = Comparing {}) -> C
     warnings.append(chance.shut_out_units(draws, @ids, @sizes(), comparing.nearly_always))
   }
 
+  // Neither of two groups always has a unit, so each of them sometimes does.
   proof if warnings.is_empty() and @sizes().size == 2 {
     prove every group in 0..2 {
       every unit in 0..@ids.size { chance.times_in(draws, unit, group) < draws.size }

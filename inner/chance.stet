@@ -152,15 +152,7 @@ pub fn fixed_units(
       counts[unit] == times_in(draws[..number], unit, leaders[unit])
     }
 
-    for unit, group in groups {
-      invariant counts.size == ids.size and every each in 0..ids.size {
-        counts[each]
-          == times_in(draws[..number], each, leaders[each])
-            + Int(each < unit and groups[each] == leaders[each])
-      }
-
-      counts[unit] += Int(group == leaders[unit])
-    }
+    for unit, group in groups { counts[unit] += Int(group == leaders[unit]) }
   }
 
   cutoffs = group_cutoffs(draws.size, sizes, nearly_always)
@@ -201,6 +193,7 @@ pub fn shut_out_units(
   var warnings = List<Warning>()
   distinct = Set.of(sizes).keys()
   for done, size in distinct {
+    // Until there's a warning, every unit has had each size that could be judged.
     invariant if warnings.is_empty() {
       every each in distinct[..done] {
         shut_out_cutoff(draws.size, sizes, each, nearly_always) is none
