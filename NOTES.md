@@ -5,7 +5,10 @@
 - **What is a balance limit?** The share of draws that a tier keeps, out of those that passed the tiers before it. The pilot turns that share into a threshold on the distance.
 - **Which budget withholds the assignment?** The real draw's. Comparison draws have a budget of their own, and running out of that gives a warning, since throwing away a fair assignment would invite a second try.
 - **How much lost chance is too much?** The spec gives no numbers. README.md lists the ones chosen, and a caller can change them. Pairs that are nearly always apart aren't reported, since the spec doesn't ask, and splitting up the largest units is what the limits are for.
-- **Should rule 7 cover a pair that luck could explain?** Today it doesn't. With sizes of 95 and 5 and 1000 comparison draws, a pair is reported from 94.8%, so one that the limits raise from 90% to 94% gets neither a report nor a warning. Very few comparison draws raise the cutoff in the same way. Warning whenever the cutoff is above `nearly_always` would close that gap, but would make every design with such sizes `:warned`.
+- **Should rule 7 cover a pair that luck could explain?** Today it doesn't. With sizes of 95 and 5 and 1000 comparison draws, a pair is reported from 94.8%, so one that the limits raise from 90% to 94% gets neither a report nor a warning. Fewer comparison draws widen the gap: with 200, a pair that's together 98% of the time can be missed. Warning whenever the cutoff is above `nearly_always` would close that gap, but would make every design with such sizes `:warned`.
+- **Is a rounded copy redundant?** Today it isn't. Listing sales, and also sales with tax rounded to cents, balances the rounding errors too. On 40 stores that left the gap in sales three times as wide, and nothing was named. A tolerance of 1e-4 would catch it, but would also set aside real measurements, such as an end time beside a start time, and change those trials.
+- **Do assignments that only swap equal groups count as different?** Today they do, since the groups get different treatments. So 12 units in four groups of 3 can have just 6 ways to split, which count as 144 assignments, and get no warning. A test of whether any group differs then can't give a p-value under 1/6.
+- **Should a loose tier before a strict one be warned of?** Today it isn't, and README.md says to put the strictest first. After a tier that keeps everything on sales, one that keeps 1% on a close correlate of sales removed only 6% of that measurement's variance.
 
 ## Rules that must always hold
 1. Every unit is in one group, and every group has exactly the size that I asked for.

@@ -49,7 +49,7 @@ A `Trial` has each unit's group in `groups`, each group's ids in `members`, its 
 ## How balance is measured
 A tier's distance is the squared Mahalanobis distance from each group's mean to the roster's, weighted by group size and added up. So scale doesn't matter, and correlated measurements don't count twice. A later tier measures only what the earlier ones don't explain, so put the most important tier, with the strictest limit, first.
 
-Each threshold keeps the share `keep` of the pilot draws that passed the earlier tiers. Draws that tie with it pass too, and `limit.kept` is the share that really did. A measurement is set aside if it's constant, is a linear combination of those listed before it, or is in no tier. Give a category one 0-or-1 measurement for each of its values.
+Each threshold keeps the share `keep` of the pilot draws that passed the earlier tiers. Draws that tie with it pass too, and `limit.kept` is the share that really did. A measurement is set aside if it's constant, is a linear combination of those listed before it, or is in no tier. Leave out a copy that was rounded, such as a price with tax in cents, since its rounding errors would be balanced as if they mattered. Give a category one 0-or-1 measurement for each of its values.
 
 ## Warnings
 The numbers here are the defaults of `Comparing { draws: 1000, budget: 10_000_000, nearly_always: 0.9, least_distinct: 100 }`.
@@ -63,7 +63,7 @@ The numbers here are the defaults of `Comparing { draws: 1000, budget: 10_000_00
 | `too_few_comparisons` | Their budget ran out, or there are too few to judge the four above |
 | `idle_tier` | A tier with a `keep` below 1 rejected no pilot draw |
 
-Pairs and units aren't reported if the group sizes and luck explain them, as for most pairs when the sizes are 95 and 5.
+Pairs and units aren't reported if the group sizes and luck explain them, as for most pairs when the sizes are 95 and 5. That can hide a real one, and with no warning: with those sizes a pair is reported only from 94.8% of 1000 comparison draws, and 200 draws can miss one at 98%. So ask for more draws if one group is much the largest.
 
 ## What's proved, and what's tested
 Proved, for every call that returns:
@@ -87,6 +87,7 @@ Only tested:
 - That every passing assignment is equally likely, and the variance that's left is what theory predicts.
 - That the pilot, real and comparison streams share no draws, that all 64 bits of a seed count, and that known seeds replay the same trial.
 - That luck reaches a pair's cutoff at most 1% of the time, against the exact binomial distribution.
+- Which units are reported as nearly always in a group, or nearly never, and their shares. The proofs cover only always and never.
 - That a roomy design gets no warnings, when a tier is idle, and which `Problem` each refusal gives.
 
 ## Time and memory
