@@ -1,14 +1,8 @@
 # Notes
 
 ## Open questions
-- **What form do the user's random numbers take?** Two 64-bit seeds, one for the pilot and one for the real draw, so that both can be published and the draw replayed. The package has no randomness of its own.
-- **What is a balance limit?** The share of draws that a tier keeps, out of those that passed the tiers before it. The pilot turns that share into a threshold on the distance.
-- **Which budget withholds the assignment?** The real draw's. Comparison draws have a budget of their own, and running out of that gives a warning, since throwing away a fair assignment would invite a second try.
-- **How much lost chance is too much?** The spec gives no numbers. README.md lists the ones chosen, and a caller can change them. Pairs that are nearly always apart aren't reported, since the spec doesn't ask, and splitting up the largest units is what the limits are for.
-- **Should rule 7 cover a pair that luck could explain?** Today it doesn't. With sizes of 95 and 5 and 1000 comparison draws, a pair is reported from 94.8%, so one that the limits raise from 90% to 94% gets neither a report nor a warning. Fewer comparison draws widen the gap: with 200, a pair that's together 98% of the time can be missed. Warning whenever the cutoff is above `nearly_always` would close that gap, but would make every design with such sizes `:warned`.
 - **Is a rounded copy redundant?** Today it isn't. Listing sales, and also sales with tax rounded to cents, balances the rounding errors too. On 40 stores that left the gap in sales three times as wide, and nothing was named. A tolerance of 1e-4 would catch it, but would also set aside real measurements, such as an end time beside a start time, and change those trials.
 - **Do assignments that only swap equal groups count as different?** Today they do, since the groups get different treatments. So 12 units in four groups of 3 can have just 6 ways to split, which count as 144 assignments, and get no warning. A test of whether any group differs then can't give a p-value under 1/6.
-- **Should a loose tier before a strict one be warned of?** Today it isn't, and README.md says to put the strictest first. After a tier that keeps everything on sales, one that keeps 1% on a close correlate of sales removed only 6% of that measurement's variance.
 
 ## Rules that must always hold
 1. Every unit is in one group, and every group has exactly the size that I asked for.
@@ -17,10 +11,16 @@
 4. If my budget runs out I get no assignment, and never the best of the failures.
 5. A constant or redundant measurement is named, and has no effect on which draws pass.
 6. Comparison draws meet the same sizes and thresholds as my real draw, and asking for them doesn't change it.
-7. If the limits nearly always put two units together, I'm told, or else I'm warned that the comparison draws are too few to tell.
+7. If the limits nearly always put two units together, I'm told, or else I'm warned that the comparison draws are too few to tell. This doesn't cover a pair whose share the group sizes and luck could explain, since a warning on every uneven design would teach me to ignore warnings. It still covers every pair that was never apart in the comparison draws.
 8. If the limits leave a unit no chance of some group, I'm warned.
 
 ## Other rules
+- The user's random numbers are two 64-bit seeds, one for the pilot and one for the real draw, so that both can be published and the draw replayed. The package has no randomness of its own.
+- A balance limit is the share of draws that a tier keeps, out of those that passed the tiers before it. The pilot turns that share into a threshold on the distance.
+- Only the real draw's budget withholds the assignment. Comparison draws have a budget of their own, and running out of that gives a warning, since throwing away a fair assignment would invite a second try.
+- The warnings use the numbers that README.md lists, unless a caller changes them.
+- Pairs that are nearly always apart aren't reported, since splitting up the largest units is what the limits are for.
+- A loose tier before a strict one gets no warning, though it can leave the strict one little to balance. README.md says to put the strictest first.
 - There have to be two or more groups, of at least one unit each, whose sizes add up to the roster.
 - Ids and measurement names have to be unique, compared exactly. A value that's missing or infinite is refused, even in a measurement that's in no tier.
 - A tier needs at least one measurement and a `keep` above 0 and at most 1. A measurement may be listed only once in all the tiers.
