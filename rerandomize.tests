@@ -403,6 +403,22 @@ test "limits that leave few assignments are warned of" {
   expect design.compare(2, Comparing { least_distinct: 36 }).warnings.is_empty()
 }
 
+test "six ways to split are warned of, though swapping the groups makes them 144 assignments" {
+  roster = roster_of([("sales", [1.0, 4.0, 9.0, 16.0, 25.0, 36.0, 49.0, 64.0])])
+  design = freeze(roster, [2, 2, 2, 2], [Tier { measurements: ["sales"], keep: 0.05 }], 1)
+  outcome = design.draw(2)
+
+  // Only the count ignores swaps. The draws say which group each unit gets.
+  trial = trial_of(outcome)
+  expect trial.rejected == 14 and trial.groups == [1, 0, 3, 2, 2, 1, 3, 0]
+  expect trial.comparison.tried == 16_981 and Set.of(trial.comparison.draws).size == 144
+  expect trial.comparison.draws[0] == [2, 1, 0, 3, 3, 2, 0, 1]
+  expect trial.comparison.draws[999] == [2, 3, 1, 0, 0, 1, 3, 2]
+
+  expect trial.comparison.warnings == [:few_assignments(6)]
+  expect outcome is :warned(_)
+}
+
 test "too few comparison draws never pass for a clean result" {
   design = freeze(stores(40, 1), [20, 20], [], 1)
   draws = each(0, 1, 50, 199)
