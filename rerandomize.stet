@@ -148,12 +148,12 @@ pub fn Design.compare(self, seed: u64, comparing: Comparing = Comparing {}) -> C
   claim chance.misses_no_pair(result.together, result.draws, @ids, result.draws.size)
     or result.warnings.has(:too_few_comparisons(result.draws.size))
 
-  // Nor can a unit that never changed groups, or a shortage of different assignments.
+  // Nor can a unit that never changed groups, or a shortage of different splits.
   claim (every group in 0..@sizes().size {
     chance.misses_no_unit(result.warnings, result.draws, @ids, group, result.draws.size)
   }) or result.warnings.has(:too_few_comparisons(result.draws.size))
 
-  claim chance.count_distinct(result.draws, result.draws.size) >= comparing.least_distinct
+  claim chance.count_splits(result.draws, result.draws.size) >= comparing.least_distinct
     or not result.warnings.is_empty()
 
   // With no warning, every unit could have had any group. Groups of one size count together, since

@@ -419,6 +419,37 @@ test "six ways to split are warned of, though swapping the groups makes them 144
   expect outcome is :warned(_)
 }
 
+// Says of each pair of units whether they share a group, which is all that there is to a split.
+fn pairs_together(groups: [Size]) -> List<Bool> {
+  groups.flat_map(first => groups.map(second => first == second))
+}
+
+type SmallSize = Int where 1 <= it <= 3
+type SmallSizes = List<SmallSize> where 2 <= it.size <= 4
+
+test "the warning counts the ways that the draws put units together, whatever the sizes" (
+  drawn: SmallSizes,
+  seed: u64,
+) {
+  sizes = drawn.map(size => Int(size))
+  tiers = [Tier { measurements: ["sales"], keep: 0.25 }]
+  design = freeze(stores(sizes.sum(), seed), sizes, tiers, seed, pilot_draws: 100)
+  draws = design.compare(seed, Comparing { draws: 100 }).draws
+  splits = Set.of(draws.map(groups => pairs_together(groups))).size
+
+  for least_distinct in [splits, splits + 1] {
+    warnings = design.compare(seed, Comparing { draws: 100, least_distinct }).warnings
+    expected: List<Warning> = if splits < least_distinct and splits <= 50 {
+      [:few_assignments(splits)]
+    } else {
+      []
+    }
+
+    expect warnings.filter(warning => warning is :few_assignments(_)) == expected
+    expect splits >= least_distinct or not warnings.is_empty()
+  }
+}
+
 test "too few comparison draws never pass for a clean result" {
   design = freeze(stores(40, 1), [20, 20], [], 1)
   draws = each(0, 1, 50, 199)

@@ -227,6 +227,20 @@ pub spec fn count_distinct(draws: [List<Size>], end: Int) -> Int {
     + Int(every earlier in 0..end - 1 { draws[earlier] != draws[end - 1] })
 }
 
+// Whether two draws put the same units together, whichever group each set of units gets.
+pub spec fn is_same_split(a: [Size], b: [Size]) -> Bool {
+  a.size == b.size and every first in 0..a.size {
+    every second in 0..a.size { (a[first] == a[second]) == (b[first] == b[second]) }
+  }
+}
+
+// The number of different splits in the first `end` draws.
+pub spec fn count_splits(draws: [List<Size>], end: Int) -> Int {
+  if not (0 < end <= draws.size) { return 0 }
+  count_splits(draws, end - 1)
+    + Int(every earlier in 0..end - 1 { not is_same_split(draws[earlier], draws[end - 1]) })
+}
+
 // Returns the number of different assignments, if it's under `least` and the draws keep repeating
 // them. A short sample of a large set has few assignments too, but no repeats.
 pub fn few_assignments(draws: [List<Size>], least: Size) -> Int? {
