@@ -2,7 +2,6 @@
 
 ## Open questions
 - **Is a rounded copy redundant?** Today it isn't. Listing sales, and also sales with tax rounded to cents, balances the rounding errors too. On 40 stores that left the gap in sales three times as wide, and nothing was named. A tolerance of 1e-4 would catch it, but would also set aside real measurements, such as an end time beside a start time, and change those trials.
-- **Do assignments that only swap equal groups count as different?** Today they do, since the groups get different treatments. So 12 units in four groups of 3 can have just 6 ways to split, which count as 144 assignments, and get no warning. A test of whether any group differs then can't give a p-value under 1/6.
 
 ## Rules that must always hold
 1. Every unit is in one group, and every group has exactly the size that I asked for.
@@ -13,6 +12,7 @@
 6. Comparison draws meet the same sizes and thresholds as my real draw, and asking for them doesn't change it.
 7. If the limits nearly always put two units together, I'm told, or else I'm warned that the comparison draws are too few to tell. This doesn't cover a pair whose share the group sizes and luck could explain, since a warning on every uneven design would teach me to ignore warnings. It still covers every pair that was never apart in the comparison draws.
 8. If the limits leave a unit no chance of some group, I'm warned.
+9. If I get no warning, the comparison draws hold at least `least_distinct` different splits. Two draws are the same split if they put the same units together, whichever group each set of units gets.
 
 ## Other rules
 - The user's random numbers are two 64-bit seeds, one for the pilot and one for the real draw, so that both can be published and the draw replayed. The package has no randomness of its own.
@@ -29,7 +29,8 @@
 - A threshold is the distance of the last pilot draw that's kept, with 1e-9 added to its square root so that rounding can't split a tie.
 - A measurement is constant if its values are all within 32 steps of a float of each other, which is about 14 digits, and redundant if earlier ones explain all but 1e-7 of its standard deviation. So a total that was rounded, as to cents, usually counts as a measurement of its own.
 - The pilot, the real draw and the comparison draws use separate random numbers, even if they're given one seed.
-- Comparison draws may repeat each other or the real assignment. Two assignments that only swap equal groups count as different.
+- Comparison draws may repeat each other or the real assignment. They say which group each unit gets, so two that only swap equal groups are different draws of one split.
+- `few_assignments` is given only if the draws keep repeating, which means that the splits number at most half the draws. Groups that all hold one unit have just one split.
 - A pair or a unit is reported only if, with no limits, luck would take any of them that far at most 1% of the time.
 - Comparison draws are too few to judge if there are under twice `least_distinct`, or if even a pair that was never apart, or a unit that always or never got a group, wouldn't be reported. Groups of one size count together for never.
 - `nearly_always` has to be above 0.5 and at most 1.

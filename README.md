@@ -59,7 +59,7 @@ The numbers here are the defaults of `Comparing { draws: 1000, budget: 10_000_00
 | `joined_pairs` | Some pair shares a group in 90% of the comparison draws or more. `together` lists them |
 | `fixed_unit` | A unit gets the same group in 90% of them or more |
 | `shut_out` | With three or more groups, a unit gets a group of some size in 10% of them or fewer. Equal groups count together, since the limits treat them alike |
-| `few_assignments` | They keep repeating fewer than 100 different assignments |
+| `few_assignments` | They keep repeating fewer than 100 different splits, and the warning says how many. Draws that put the same units together are one split, so swaps of equal groups count as one |
 | `too_few_comparisons` | Their budget ran out, or there are too few to judge the four above |
 | `idle_tier` | A tier with a `keep` below 1 rejected no pilot draw |
 
@@ -73,7 +73,7 @@ Proved, for every call that returns:
 - **Measurements.** Each is either used by the tier that lists it or named in `set_aside`, exactly once. It's called `in_no_tier` exactly when no tier lists it. Telling whether it's constant or redundant is only tested.
 - **Comparison draws.** They're the first that pass the same thresholds, in order and with none skipped, from the seed's comparison stream. There are as many as were asked for, unless their budget ran out.
 - **Pairs.** `together` has every pair that shares a group in at least a cutoff number of the comparison draws, with its true share, and no other pair. The cutoff, which comes from `nearly_always` and the allowance for luck, is only tested.
-- **Warnings.** Whatever the cutoffs are, a pair that was never apart in the comparison draws is reported, and so is a unit that never changed groups, or else you get `too_few_comparisons`. If there's no warning, every unit got a group of each size in some comparison draw. The outcome is never `:assigned` if a pair was reported, there's a warning, comparison draws are missing, or they hold fewer than `least_distinct` different assignments.
+- **Warnings.** Whatever the cutoffs are, a pair that was never apart in the comparison draws is reported, and so is a unit that never changed groups, or else you get `too_few_comparisons`. If there's no warning, every unit got a group of each size in some comparison draw. The outcome is never `:assigned` if a pair was reported, there's a warning, comparison draws are missing, or they hold fewer than `least_distinct` different splits.
 - **Refusals.** `freeze` refuses every roster, list of sizes or list of tiers that breaks the rules in NOTES.md, and refuses others only with `pilot_too_small`. How many pilot draws it asks for is only tested. `limit.distance` fails exactly when it isn't given an assignment with the design's sizes.
 
 These proofs take the distance and the shuffle as the code computes them. They don't show that `freeze`, `compare` or `draw` can't panic: indexes and sums that aren't proved are checked at run time, and so is the range of `nearly_always`.

@@ -111,7 +111,7 @@ pub data Comparing {
   // The most draws to try in all, counting those that fail.
   budget: Size = 10_000_000,
   nearly_always: NearlyAlways = 0.9,
-  // Fewer different assignments than this get a warning.
+  // Fewer different splits than this get a warning. Draws that only swap groups are one split.
   least_distinct: Size = 100,
 }
 
@@ -191,7 +191,7 @@ pub fn Design.compare(self, seed: u64, comparing: Comparing = Comparing {}) -> C
     warnings.push(:too_few_comparisons(draws.size))
   }
 
-  if chance.few_assignments(draws, comparing.least_distinct) is some(distinct) {
+  if chance.few_splits(draws, @sizes().size, comparing.least_distinct) is some(distinct) {
     warnings.push(:few_assignments(distinct))
   }
 

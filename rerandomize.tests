@@ -395,12 +395,12 @@ test "with no warning, every unit gets every group in some draw" (
   }
 }
 
-test "limits that leave few assignments are warned of" {
-  // Just 36 assignments put two of the four towns in each group.
+test "limits that leave few splits are warned of" {
+  // Just 36 assignments put two of the four towns in each group, and half are swaps of the rest.
   roster = roster_of([("town", [1.0, 1.0, 1.0, 1.0, 0.0, 0.0, 0.0, 0.0])])
   design = freeze(roster, [4, 4], [Tier { measurements: ["town"], keep: 0.1 }], 1)
-  expect design.compare(2, Comparing { least_distinct: 37 }).warnings == [:few_assignments(36)]
-  expect design.compare(2, Comparing { least_distinct: 36 }).warnings.is_empty()
+  expect design.compare(2, Comparing { least_distinct: 19 }).warnings == [:few_assignments(18)]
+  expect design.compare(2, Comparing { least_distinct: 18 }).warnings.is_empty()
 }
 
 test "six ways to split are warned of, though swapping the groups makes them 144 assignments" {
@@ -417,6 +417,27 @@ test "six ways to split are warned of, though swapping the groups makes them 144
 
   expect trial.comparison.warnings == [:few_assignments(6)]
   expect outcome is :warned(_)
+}
+
+test "swaps of equal groups are one split, wherever those groups come" {
+  cases: List<(List<Int>, Int)> = [
+    ([4, 4], 35),
+    ([3, 5], 56),
+    ([2, 1, 2], 15),
+    ([1, 1, 1, 1, 1], 1),
+  ]
+  for (sizes, splits) in cases {
+    expect freeze(stores(sizes.sum(), 1), sizes, [], 1).draw(2) is :warned(trial)
+      and trial.comparison.warnings == [:few_assignments(splits)]
+  }
+}
+
+test "four groups of two have 105 splits, which is just enough" {
+  design = freeze(stores(8, 1), [2, 2, 2, 2], [], 1)
+  expect design.draw(2) is :assigned(_)
+  expect design.draw(2, comparing: Comparing { least_distinct: 105 }) is :assigned(_)
+  expect design.draw(2, comparing: Comparing { least_distinct: 106 }) is :warned(trial)
+    and trial.comparison.warnings == [:few_assignments(105)]
 }
 
 // Says of each pair of units whether they share a group, which is all that there is to a split.
@@ -465,7 +486,7 @@ test "sizes too uneven for the comparison draws to judge are warned of" {
 test "a tier with so many measurements that every draw ties is warned of" {
   tiers = [Tier { measurements: ["sales", "area", "staff"], keep: 0.1 }]
   design = freeze(stores(4, 1), [2, 2], tiers, 1, pilot_draws: 200)
-  expect design.compare(2).warnings == [:idle_tier(0), :few_assignments(6)]
+  expect design.compare(2).warnings == [:idle_tier(0), :few_assignments(3)]
 }
 
 test "a tier that rejected even one pilot draw isn't idle" {

@@ -8,7 +8,7 @@ test "the demo drops the strict limits, and draws with the looser ones" {
   expect code == 0
   expect stdout.out.utf8_lossy().lines() == [
     "Keeping 0.5% of draws on sales, and 10% of those on the rest:",
-    "  warning: the comparison draws hold only 14 different assignments",
+    "  warning: the comparison draws hold only 7 different splits, counting swaps of equal groups as one",
     "  warning: 1 pair is nearly always together",
     "  Dogwood and Larch: 100%",
     "Keeping 20%, and 50% of those:",

@@ -30,7 +30,8 @@ pub Warning is Shown {
       :shut_out(unit, group_size, share) =>
         "{unit} is in a group of {group_size} in just {percent(share)} of the comparison draws"
       :few_assignments(distinct) =>
-        "the comparison draws hold only {distinct.with_noun("assignment", "different assignments")}"
+        "the comparison draws hold only {distinct.with_noun("split", "different splits")}, "
+          + "counting swaps of equal groups as one"
       :too_few_comparisons(found) =>
         "too few comparison draws ({found}) to judge how much chance is left"
       :idle_tier(tier) => "tier {tier} rejected no pilot draw, so it does little or nothing"
@@ -220,13 +221,6 @@ pub fn shut_out_units(
   warnings
 }
 
-// The number of different assignments in the first `end` draws.
-pub spec fn count_distinct(draws: [List<Size>], end: Int) -> Int {
-  if not (0 < end <= draws.size) { return 0 }
-  count_distinct(draws, end - 1)
-    + Int(every earlier in 0..end - 1 { draws[earlier] != draws[end - 1] })
-}
-
 // Whether two draws put the same units together, whichever group each set of units gets.
 pub spec fn is_same_split(a: [Size], b: [Size]) -> Bool {
   a.size == b.size and every first in 0..a.size {
@@ -241,27 +235,62 @@ pub spec fn count_splits(draws: [List<Size>], end: Int) -> Int {
     + Int(every earlier in 0..end - 1 { not is_same_split(draws[earlier], draws[end - 1]) })
 }
 
-// Returns the number of different assignments, if it's under `least` and the draws keep repeating
-// them. A short sample of a large set has few assignments too, but no repeats.
-pub fn few_assignments(draws: [List<Size>], least: Size) -> Int? {
-  spec distinct = count_distinct(draws, draws.size)
+// Returns the number of different splits, if it's under `least` and the draws keep repeating them.
+// A short sample of a large set has few splits too, but no repeats.
+pub fn few_splits(draws: [List<Size>], group_count: Size, least: Size) -> Int? {
+  proved require every groups in draws {
+    every group in groups { group < group_count }
+  }
+
+  spec distinct = count_splits(draws, draws.size)
 
   claim result == if 0 < distinct < least and distinct <= draws.size / 2 { distinct } else { none }
 
-  var seen = Set<[Size]>()
+  var seen = Set<List<Size>>()
   for number, groups in draws {
-    invariant seen.size == count_distinct(draws, number) and (number == 0 or seen.size < least)
-    invariant every each in seen {
-      any earlier in 0..number { draws[earlier] == each }
+    invariant seen.size == count_splits(draws, number) and (number == 0 or seen.size < least)
+    invariant every split in seen {
+      any earlier in 0..number { names_first_members(split, draws[earlier]) }
     }
 
-    invariant every earlier in 0..number { seen.has(draws[earlier]) }
+    invariant every earlier in 0..number {
+      any split in seen { names_first_members(split, draws[earlier]) }
+    }
 
-    seen.add(groups)
+    split = first_members(groups, group_count)
+    prove every earlier in 0..number {
+      every other in seen {
+        if names_first_members(other, draws[earlier]) {
+          (other == split) == is_same_split(draws[earlier], groups)
+        }
+      }
+    } by {
+      one_name_for_each_split(other, draws[earlier], split, groups)
+    }
+
+    seen.add(split)
     if seen.size >= least { return none }
   }
 
   if 0 < seen.size <= draws.size / 2 { seen.size } else { none }
+}
+
+// Returns, for each unit, the first unit in its group. Swapping groups doesn't change that.
+fn first_members(groups: [Size], group_count: Size) -> List<Size> {
+  proved require every group in groups { group < group_count }
+
+  claim names_first_members(result, groups)
+
+  var firsts = List.filled(group_count, Size(0))
+  for unit, group in reverse groups {
+    invariant firsts.size == group_count and every later in unit..groups.size {
+      unit <= firsts[groups[later]] <= later and groups[firsts[groups[later]]] == groups[later]
+    }
+
+    firsts[group] = unit
+  }
+
+  groups.map(group => firsts[group])
 }
 
 // Whether this many draws are enough for each of the other warnings to be possible.

@@ -82,12 +82,16 @@ test "each kind of warning has its own least number of draws" {
   expect not can_judge(490, [49, 49, 2], 0.9, 100) and can_judge(491, [49, 49, 2], 0.9, 100)
 }
 
-test "assignments are few only if the draws keep repeating them" {
-  draws = List.filled_by(6, number => List.filled(1, Size(number % 3)))
-  expect few_assignments(draws, 4) == 3
-  expect few_assignments(draws, 3) is none
-  expect few_assignments(draws[..5], 4) is none
-  expect few_assignments([], 4) is none
+test "splits are few only if the draws keep repeating them" {
+  // Each of three units is alone twice, once in each group.
+  draws = List.filled_by(6, number => {
+    List.filled_by(3, unit => Size((Int(unit == number % 3) + number) % 2))
+  })
+
+  expect few_splits(draws, 2, 4) == 3
+  expect few_splits(draws, 2, 3) is none
+  expect few_splits(draws[..5], 2, 4) is none
+  expect few_splits([], 2, 4) is none
 }
 
 test "a unit is fixed from exactly the share that's asked for, wherever its misses come" {
@@ -132,6 +136,7 @@ test "each warning reads as a sentence" {
     :fixed_unit("Elm", 1, 0.987),
     :shut_out("Oak", 4, 0.012),
     :few_assignments(6),
+    :few_assignments(1),
     :too_few_comparisons(3),
     :idle_tier(0),
   ]
@@ -139,7 +144,8 @@ test "each warning reads as a sentence" {
     "1 pair is nearly always together",
     "Elm is in group 1 in 98.7% of the comparison draws",
     "Oak is in a group of 4 in just 1.2% of the comparison draws",
-    "the comparison draws hold only 6 different assignments",
+    "the comparison draws hold only 6 different splits, counting swaps of equal groups as one",
+    "the comparison draws hold only 1 split, counting swaps of equal groups as one",
     "too few comparison draws (3) to judge how much chance is left",
     "tier 0 rejected no pilot draw, so it does little or nothing",
   ]
