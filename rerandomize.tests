@@ -108,6 +108,28 @@ test "constant and redundant measurements change nothing about the trial" (seed:
   expect found.comparison.warnings == [:idle_tier(0), :idle_tier(3), :too_few_comparisons(5)]
 }
 
+fn sales_and_dollars() -> (List<F64>, List<F64>) {
+  sales = List.filled_by(40, n => 20_000.0 + 137.37 * F64(n) * F64(n))
+  dollars = sales.map(value => value.round())
+  (sales, dollars)
+}
+
+test "sales in whole dollars are set aside beside sales in cents, and change nothing" {
+  (sales, dollars) = sales_and_dollars()
+  roster = roster_of([("sales", sales), ("dollars", dollars)])
+  design = freeze(roster, [20, 20], [Tier { measurements: ["sales", "dollars"], keep: 0.1 }], 1)
+  expect design.set_aside == [SetAside { measurement: "dollars", reason: :redundant }]
+
+  plain = freeze(
+    roster_of([("sales", sales)]),
+    [20, 20],
+    [Tier { measurements: ["sales"], keep: 0.1 }],
+    1,
+  )
+  expect design.limits[0].threshold == plain.limits[0].threshold
+  expect design.draw(2) == plain.draw(2)
+}
+
 test "a total that's 100% for every store is set aside as constant" {
   var rng = random.new(1)
   totals = List.filled_by(200, _ => {
