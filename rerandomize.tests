@@ -130,6 +130,68 @@ test "sales in whole dollars are set aside beside sales in cents, and change not
   expect design.draw(2) == plain.draw(2)
 }
 
+// Mixes patterns of 1 and -1 over 16 units, which are uncorrelated and have the same variance. So
+// the mix's standard deviation goes with the length of `weights`, of which there can be 15.
+fn mix_of(weights: [F64], offset: F64) -> List<F64> {
+  List.filled_by(16, unit => {
+    var value = offset
+    for at, weight in weights {
+      value += if (u64(unit) & u64(at + 1)).count_ones() % 2 == 0 { weight } else { -weight }
+    }
+
+    value
+  })
+}
+
+type EarlierCount = Int where 1 <= it <= 6
+
+test "whatever earlier measurements explain to within a thousandth is named, and changes nothing" (
+  count: EarlierCount,
+  is_in_later_tier: Bool,
+  seed: u64,
+) {
+  // The earlier measurements are correlated, and between them explain the first `count` patterns.
+  var rng = random.new(seed), columns = List<(Str, List<F64>)>()
+  for at, name in ["a", "b", "c", "d", "e", "f"][..count] {
+    columns.push(
+      (name, mix_of(List.filled_by(at, _ => rng.normal()) + [1.0], 100.0 * rng.normal()))
+    )
+  }
+
+  earlier = columns.map(column => "{column.0}")
+  columns.push(("last", mix_of(List.filled_by(15, _ => 1.0 + rng.float()), 0.0)))
+  plain_tiers = [
+    Tier { measurements: earlier, keep: 0.5 },
+    Tier { measurements: ["last"], keep: 0.5 },
+  ]
+  plain = freeze(roster_of(columns), [5, 5, 6], plain_tiers, seed, pilot_draws: 50)
+
+  var tiers = copy plain_tiers
+  if is_in_later_tier {
+    tiers[1].measurements.insert(0, "near")
+  } else {
+    tiers[0].measurements.push("near")
+  }
+
+  scale = (10.0 * rng.normal()).exp()
+  explained = List.filled_by(count, _ => scale * rng.normal())
+  length = explained.sum(weight => weight * weight).sqrt()
+  for new_share in [0.0, 1e-6, 1e-3 * rng.float(), 0.9999e-3, 1.0001e-3, 0.1] {
+    new_weight = length * new_share / (1.0 - new_share * new_share).sqrt()
+    near = mix_of(explained + [new_weight], 1000.0 * length * rng.normal())
+    design = freeze(roster_of(columns + [("near", near)]), [5, 5, 6], tiers, seed, pilot_draws: 50)
+    if new_share > 1e-3 {
+      expect design.set_aside.is_empty()
+      continue
+    }
+
+    comparing = Comparing { draws: 5 }
+    expect design.set_aside == [SetAside { measurement: "near", reason: :redundant }]
+    expect design.limits == plain.limits
+    expect design.draw(seed, comparing: comparing) == plain.draw(seed, comparing: comparing)
+  }
+}
+
 test "a total that's 100% for every store is set aside as constant" {
   var rng = random.new(1)
   totals = List.filled_by(200, _ => {
