@@ -1,7 +1,7 @@
 # Notes
 
 ## Open questions
-- **Is a rounded copy redundant?** Today it isn't. Listing sales, and also sales with tax rounded to cents, balances the rounding errors too. On 40 stores that left the gap in sales three times as wide, and nothing was named. A tolerance of 1e-4 would catch it, but would also set aside real measurements, such as an end time beside a start time, and change those trials.
+None.
 
 ## Rules that must always hold
 1. Every unit is in one group, and every group has exactly the size that I asked for.
@@ -13,6 +13,7 @@
 7. If the limits nearly always put two units together, I'm told, or else I'm warned that the comparison draws are too few to tell. This doesn't cover a pair whose share the group sizes and luck could explain, since a warning on every uneven design would teach me to ignore warnings. It still covers every pair that was never apart in the comparison draws.
 8. If the limits leave a unit no chance of some group, I'm warned.
 9. If I get no warning, the comparison draws hold at least `least_distinct` different splits. Two draws are the same split if they put the same units together, whichever group each set of units gets.
+10. A measurement that earlier ones explain to within one thousandth of its standard deviation is named, and my trial is the same as if I had left it out.
 
 ## Other rules
 - The user's random numbers are two 64-bit seeds, one for the pilot and one for the real draw, so that both can be published and the draw replayed. The package has no randomness of its own.
@@ -24,10 +25,11 @@
 - There have to be two or more groups, of at least one unit each, whose sizes add up to the roster.
 - Ids and measurement names have to be unique, compared exactly. A value that's missing or infinite is refused, even in a measurement that's in no tier.
 - A tier needs at least one measurement and a `keep` above 0 and at most 1. A measurement may be listed only once in all the tiers.
-- No tiers at all gives plain randomization. A `keep` of 1 gives an infinite threshold, and a tier whose measurements were all set aside passes every draw.
+- No tiers at all gives plain randomization. A `keep` of 1 gives an infinite threshold, and a tier whose measurements were all set aside passes every draw. If its `keep` is below 1, it still gets `idle_tier`.
 - A pilot is refused unless about 10 of its draws should pass every tier. The refusal says how many are needed.
 - A threshold is the distance of the last pilot draw that's kept, with 1e-9 added to its square root so that rounding can't split a tie.
-- A measurement is constant if its values are all within 32 steps of a float of each other, which is about 14 digits, and redundant if earlier ones explain all but 1e-7 of its standard deviation. So a total that was rounded, as to cents, usually counts as a measurement of its own.
+- A measurement is constant if its values are all within 32 steps of a float of each other, which is about 14 digits.
+- Earlier measurements are those that the tiers list first and use. One that was set aside explains nothing, so a call's length is still used after its start and its end.
 - The pilot, the real draw and the comparison draws use separate random numbers, even if they're given one seed.
 - Comparison draws may repeat each other or the real assignment. They say which group each unit gets, so two that only swap equal groups are different draws of one split.
 - `few_assignments` is given only if the draws keep repeating, which means that the splits number at most half the draws. Groups that all hold one unit have just one split.

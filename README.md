@@ -49,7 +49,11 @@ A `Trial` has each unit's group in `groups`, each group's ids in `members`, its 
 ## How balance is measured
 A tier's distance is the squared Mahalanobis distance from each group's mean to the roster's, weighted by group size and added up. So scale doesn't matter, and correlated measurements don't count twice. A later tier measures only what the earlier ones don't explain, so put the most important tier, with the strictest limit, first.
 
-Each threshold keeps the share `keep` of the pilot draws that passed the earlier tiers. Draws that tie with it pass too, and `limit.kept` is the share that really did. A measurement is set aside if it's constant, is a linear combination of those listed before it, or is in no tier. Leave out a copy that was rounded, such as a price with tax in cents, since its rounding errors would be balanced as if they mattered. Give a category one 0-or-1 measurement for each of its values.
+Each threshold keeps the share `keep` of the pilot draws that passed the earlier tiers. Draws that tie with it pass too, and `limit.kept` is the share that really did. Give a category one 0-or-1 measurement for each of its values.
+
+A measurement is set aside, and named, if it's constant, redundant or in no tier. It's redundant if a linear combination of those in use before it explains all but one thousandth of its standard deviation, as sales in cents usually do for sales in whole dollars.
+- A coarser copy, whose rounding errors are over that limit, still counts as a measurement of its own. Leave it out, or those errors will be balanced as if they mattered.
+- A real measurement can be set aside too, such as an end time beside a start time. When the difference is what matters, list the difference.
 
 ## Warnings
 The numbers here are the defaults of `Comparing { draws: 1000, budget: 10_000_000, nearly_always: 0.9, least_distinct: 100 }`.

@@ -130,6 +130,36 @@ test "sales in whole dollars are set aside beside sales in cents, and change not
   expect design.draw(2) == plain.draw(2)
 }
 
+test "of a measurement and its rounded copy, the one that the tier lists first is used" {
+  (sales, dollars) = sales_and_dollars()
+  roster = roster_of([("sales", sales), ("dollars", dollars)])
+  design = freeze(roster, [20, 20], [Tier { measurements: ["dollars", "sales"], keep: 0.1 }], 1)
+  expect design.set_aside == [SetAside { measurement: "sales", reason: :redundant }]
+  expect design.limits[0].measurements == ["dollars"]
+}
+
+test "a later tier's measurement is set aside just under a thousandth, and used just over" {
+  a = [1.0, 1.0, -1.0, -1.0]
+  tiers = [Tier { measurements: ["a"], keep: 0.5 }, Tier { measurements: ["b"], keep: 0.5 }]
+
+  under = freeze(roster_of([("a", a), ("b", [1000.9, 999.1, -999.1, -1000.9])]), [2, 2], tiers, 1)
+  expect under.set_aside == [SetAside { measurement: "b", reason: :redundant }]
+
+  over = freeze(roster_of([("a", a), ("b", [1001.1, 998.9, -998.9, -1001.1])]), [2, 2], tiers, 1)
+  expect over.set_aside.is_empty() and over.limits[1].measurements == ["b"]
+}
+
+test "an end time is set aside beside its start, and their difference is still used" {
+  start = List.filled_by(40, n => F64(1_700_000_000 + 86_400 * n))
+  length = List.filled_by(40, n => F64(600 + 60 * (n % 7)))
+  end = List.filled_by(40, n => start[n] + length[n])
+  roster = roster_of([("start", start), ("end", end), ("length", length)])
+  design =
+    freeze(roster, [20, 20], [Tier { measurements: ["start", "end", "length"], keep: 0.1 }], 1)
+  expect design.set_aside == [SetAside { measurement: "end", reason: :redundant }]
+  expect design.limits[0].measurements == ["start", "length"]
+}
+
 // Mixes patterns of 1 and -1 over 16 units, which are uncorrelated and have the same variance. So
 // the mix's standard deviation goes with the length of `weights`, of which there can be 15.
 fn mix_of(weights: [F64], offset: F64) -> List<F64> {

@@ -5,7 +5,8 @@
 import math
 
 // A measurement is redundant if earlier ones explain all but this share of its standard deviation.
-const redundancy_tolerance = 1e-7
+// What's left would be balanced as if it mattered, though in a rounded copy it's only the rounding.
+const redundancy_tolerance = 1e-3
 
 // Scaled values that span no more than this, which is 32 steps of a float, are the same apart from
 // rounding. That's enough for totals of a hundred percentages each.

@@ -12,10 +12,10 @@ test "scores are standardized and uncorrelated, even for near copies" (seed: u64
   var rng = random.new(seed), basis = Basis(), earlier = List<List<F64>>()
   common = List.filled_by(20, _ => rng.normal())
   for _ in 0..6 {
-    scores = scores_of(edit basis, common.map(value => 50.0 + value + 1e-5 * rng.normal()))
+    scores = scores_of(edit basis, common.map(value => 50.0 + value + 1e-2 * rng.normal()))
     expect math.sum(scores).is_near(0.0, 1e-12)
     expect math.dot(scores, scores).is_near(19.0, 1e-12)
-    expect earlier.all(other => math.dot(scores, other).is_near(0.0, 1e-12))
+    expect earlier.all(other => math.dot(scores, other).is_near(0.0, 3e-14))
     earlier.push(scores)
   }
 }
@@ -74,8 +74,8 @@ test "a measurement is constant up to 32 steps of a float, and no further" {
   expect (added == :constant) == (steps <= 32)
 }
 
-test "a measurement is redundant if at most 1e-7 of its standard deviation is new" {
-  new_share = each(1e-12, 1e-9, 0.99e-7, 1.01e-7, 1e-5)
+test "a measurement is redundant if at most a thousandth of its standard deviation is new" {
+  new_share = each(1e-12, 1e-9, 0.99e-7, 1.01e-7, 1e-5, 0.99e-3, 1.01e-3, 0.1)
   scale = each(1e-200, 1.0, 7e9)
   offset = each(0.0, 1000.0)
 
@@ -85,14 +85,17 @@ test "a measurement is redundant if at most 1e-7 of its standard deviation is ne
   var basis = Basis()
   _ = basis.add(known)
   added = basis.add(List.filled_by(4, at => scale * (offset + known[at] + new_share * new[at])))
-  expect (added == :redundant) == (new_share < 1e-7)
+  expect (added == :redundant) == (new_share < 1e-3)
 }
 
-test "a total is redundant when it's rounded to nine digits, but not to cents" {
+test "a copy that's finely rounded is redundant, but a coarser one isn't" {
   thirds = sales.map(value => value / 3.0)
   var basis = Basis()
   _ = basis.add(thirds)
   expect basis.add(thirds.map(value => (value * 1e8).round() / 1e8)) == :redundant
+  expect basis.add(thirds.map(value => (value * 1000.0).round() / 1000.0)) == :redundant
+
+  // These are so small that even cents leave more than a thousandth of their spread.
   expect basis.add(thirds.map(value => (value * 100.0).round() / 100.0)) is :scores(_)
 }
 

@@ -9,7 +9,8 @@ import ./roster { Roster, are_unique, first_repeat }
 // best balanced on its measurements. So 0.1 keeps a tenth, and 1 keeps them all.
 pub data Tier { measurements: List<Text>, keep: F64 }
 
-// A redundant measurement is a linear combination of those listed before it, in any tier.
+// A redundant measurement is a linear combination of those in use before it, in any tier, to within
+// a thousandth of its standard deviation.
 pub type Reason = constant | redundant | in_no_tier
 
 pub data SetAside { measurement: Text, reason: Reason }
