@@ -72,7 +72,7 @@ Pairs and units aren't reported if the group sizes and luck explain them, as for
 ## What's proved, and what's tested
 Proved, for every call that returns:
 - **Sizes.** In the assignment and each comparison draw, every unit has one group, and each group has exactly the size that was asked for. `members` agrees with `groups`.
-- **The draw.** The assignment is the first of its seed's draws whose distance is within every tier's threshold, whatever the comparison settings. The outcome is `:exhausted` exactly when no draw within the budget passes.
+- **The draw.** The assignment is the first of its seed's draws whose distance is within every tier's threshold, whatever the comparison settings. The outcome is `:exhausted` exactly when no draw within the budget passes. Giving no budget is the same as giving 1,000,000.
 - **Thresholds.** Each is a margin above the distance that keeps the share `keep`, to the nearest draw, of the seed's pilot draws that passed the earlier tiers. A `keep` of 1 gives an infinite one, and `kept` is the share that passed. The proof leaves out a distance that's NaN. That there's never one is only tested, and so is the size of the margin.
 - **Measurements.** Each is either used by the tier that lists it or named in `set_aside`, exactly once. It's called `in_no_tier` exactly when no tier lists it. Telling whether it's constant or redundant is only tested.
 - **Comparison draws.** They're the first that pass the same thresholds, in order and with none skipped, from the seed's comparison stream. There are as many as were asked for, unless their budget ran out.

@@ -306,6 +306,12 @@ pub fn Design.draw(
   if trial.comparison.warnings.is_empty() { :assigned(trial) } else { :warned(trial) }
 }
 
+// Unless it's told otherwise, `draw` tries the 1,000,000 draws that README.md promises. This
+// says nothing about `draw`'s body, but any other default breaks it.
+pub proof fn default_budget_is_a_million(design: Design, seed: u64, comparing: Comparing) {
+  claim identical(design.draw(seed, comparing: comparing), design.draw(seed, 1_000_000, comparing))
+}
+
 // Returns one of the draws that `draw` tries for this seed, counting from 0, as for an audit.
 pub fn Design.candidate(self, seed: u64, number: Size) -> List<Size> {
   @dealer.deal(seed, :real, number)

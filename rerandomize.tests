@@ -297,6 +297,14 @@ test "a budget that's one draw short gives no assignment" (seed: u64) {
     == trial.groups
 }
 
+test "with no budget given, an assignment is found after half a million draws" {
+  set_time_limit(120s)
+  roster = roster_of([("sales", List.filled_by(40, n => F64(n).sqrt()))])
+  tiers = [Tier { measurements: ["sales"], keep: 0.00001 }]
+  design = freeze(roster, [20, 20], tiers, 1, pilot_draws: 1_000_000)
+  expect trial_of(design.draw(18, comparing: no_comparisons)).rejected == 501_388
+}
+
 test "with no tiers, the first draw is taken" {
   design = freeze(stores(9, 1), [4, 5], [], 2)
   expect trial_of(design.draw(3)).rejected == 0
