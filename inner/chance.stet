@@ -141,6 +141,7 @@ pub fn fixed_units(
         is_vote(draws[..number], each, leaders[each], leads[each])
       }
 
+      // Counting this draw's vote keeps that true of this unit.
       proof one_more_vote(draws, number, unit, leaders[unit], leads[unit])
       if leads[unit] == 0 { leaders[unit] = group }
       leads[unit] += if leaders[unit] == group { 1 } else { -1 }
@@ -249,6 +250,8 @@ pub fn few_splits(draws: [List<Size>], group_count: Size, least: Size) -> Int? {
   var seen = Set<List<Size>>()
   for number, groups in draws {
     invariant seen.size == count_splits(draws, number) and (number == 0 or seen.size < least)
+
+    // `seen` has the split of each draw so far, and no others.
     invariant every split in seen {
       any earlier in 0..number { names_first_members(split, draws[earlier]) }
     }
@@ -258,6 +261,8 @@ pub fn few_splits(draws: [List<Size>], group_count: Size, least: Size) -> Int? {
     }
 
     split = first_members(groups, group_count)
+
+    // So it already has this one exactly if an earlier draw is the same split.
     prove every earlier in 0..number {
       every other in seen {
         if names_first_members(other, draws[earlier]) {
@@ -283,6 +288,7 @@ fn first_members(groups: [Size], group_count: Size) -> List<Size> {
 
   var firsts = List.filled(group_count, Size(0))
   for unit, group in reverse groups {
+    // Each group that's been met has the earliest of its units so far.
     invariant firsts.size == group_count and every later in unit..groups.size {
       unit <= firsts[groups[later]] <= later and groups[firsts[groups[later]]] == groups[later]
     }
