@@ -92,7 +92,8 @@ Only tested:
 - That the pilot, real and comparison streams share no draws, that all 64 bits of a seed count, and that known seeds replay the same trial.
 - That luck reaches a pair's cutoff at most 1% of the time, against the exact binomial distribution.
 - Which units are reported as nearly always in a group, or nearly never, and their shares. The proofs cover only always and never.
+- That `few_assignments` is given only when splits are few, and carries their number. What's proved is that too few splits always get some warning.
 - That a roomy design gets no warnings, when a tier is idle, and which `Problem` each refusal gives.
 
 ## Time and memory
-Most of the time goes to the comparison draws, and grows as the limits get stricter. With the defaults and limits that keep 1% of draws, 200 units take a quarter of a second. With 20 measurements, 10,000 units take 12 s and 80 MB, and 50,000 take under two minutes and 400 MB.
+Most of the time goes to the comparison draws, and grows as the limits get stricter. With the defaults and limits that keep 1% of draws, 200 units take a quarter of a second. With 20 measurements, 10,000 units take 12 s and 90 MB, and 50,000 take under two minutes and 440 MB.
