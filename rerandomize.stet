@@ -9,6 +9,7 @@ import ./inner/limits
 import ./inner/problem
 import ./inner/roster as rosters
 import ./inner/search
+import ./inner/strata as stratifying
 import ./inner/tiers as tiering
 
 pub type Unit = rosters.Unit
@@ -28,6 +29,8 @@ pub type Design {
   // There's one limit for each tier, in the same order.
   pub readonly limits: List<Limit>,
   pub readonly set_aside: List<SetAside>,
+  // The strata whose share of some group is under one unit, as a misspelled one's usually is.
+  pub readonly small_strata: List<Text>,
   ids: List<Text>,
   dealer: Dealer,
 }
@@ -93,11 +96,13 @@ pub fn freeze(
   rosters.check(roster)
   rosters.check_sizes(sizes, roster.units.size)
   measured = tiering.measure(roster, tiers)
+  strata = stratifying.of(roster)
   dealer = Dealer(sizes)
 
   Design {
     limits: limits.from_pilot(dealer, tiers, measured.metrics, pilot_seed, pilot_draws),
     set_aside: measured.set_aside,
+    small_strata: stratifying.small(strata, sizes, roster.units.size),
     ids: roster.units.map(unit => unit.id),
     dealer,
   }

@@ -2,8 +2,9 @@
 
 import ./problem { Problem }
 
-// A unit has one value for each of its roster's measurements, in the same order.
-pub data Unit { id: Text, values: List<F64> }
+// A unit has one value for each of its roster's measurements, in the same order. Its stratum
+// is a name, such as its region's, and an empty one counts as none.
+pub data Unit { id: Text, values: List<F64>, stratum: Text = "" }
 
 pub data Roster { measurements: List<Text>, units: List<Unit> }
 
@@ -13,10 +14,13 @@ pub spec fn are_unique(names: [Text]) -> Bool {
   }
 }
 
-// Whether the ids and names are unique, and each unit has a number for each measurement.
+// Whether the ids and names are unique, each unit has a number for each measurement, and either
+// every unit has a stratum or none does.
 pub spec fn is_valid(roster: Roster) -> Bool {
   are_unique(roster.measurements)
     and are_unique(roster.units.map(unit => unit.id))
+    and (roster.units.all(unit => unit.stratum == "")
+      or roster.units.all(unit => unit.stratum != ""))
     and every unit in roster.units {
       unit.values.size == roster.measurements.size
         and every value in unit.values { value.is_finite() }
@@ -37,6 +41,11 @@ pub fn check(roster: Roster) fails Problem {
     if unit.values.find_where(value => not value.is_finite()) is some(at) {
       fail :not_finite(unit.id, roster.measurements[at])
     }
+  }
+
+  if roster.units.any(unit => not unit.stratum.is_empty())
+      and roster.units.first_where(unit => unit.stratum.is_empty()) is some(without) {
+    fail :missing_stratum(without.id)
   }
 }
 

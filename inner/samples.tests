@@ -27,3 +27,16 @@ pub fn stores(count: Size, seed: u64) -> Roster {
 
   Roster { measurements: ["sales", "area", "staff"], units }
 }
+
+// Returns the roster with these strata, one for each unit.
+pub fn with_strata(take roster: Roster, names: [Text]) -> Roster {
+  for at, name in names { roster.units[at].stratum = name }
+  roster
+}
+
+// Returns the names for units that fill strata of these sizes in order. They're s0, s1 and so on.
+pub fn filling(sizes: [Int]) -> List<Text> {
+  var names = List<Text>()
+  for stratum, size in sizes { names.grow_by(size, "s{stratum}") }
+  names
+}

@@ -17,11 +17,12 @@ END
   stet check "$program" 2>&1
 }
 
-check 'Console.print("{design.limits[0].threshold} {limit.sizes} {design.set_aside}")'
+check 'Console.print("{design.limits[0].threshold} {limit.sizes} {design.set_aside} {design.small_strata}")'
 
 for misuse in \
   'design.limits.clear()' \
   'design.set_aside.clear()' \
+  'design.small_strata.clear()' \
   'design.dealer = design.dealer' \
   'design = Design { ..design, limits: [] }' \
   'limit.threshold = 9.0' \
