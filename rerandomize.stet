@@ -4,12 +4,12 @@
 pub module
 
 import ./inner/chance
-import ./inner/dealer { Dealer, has_sizes, is_assignment }
+import ./inner/dealer { Dealer, has_sizes }
 import ./inner/limits
 import ./inner/problem
 import ./inner/roster as rosters
 import ./inner/search
-import ./inner/strata as stratifying
+import ./inner/strata as stratifying { has_shares }
 import ./inner/tiers as tiering
 
 pub type Unit = rosters.Unit
@@ -97,7 +97,7 @@ pub fn freeze(
   rosters.check_sizes(sizes, roster.units.size)
   measured = tiering.measure(roster, tiers)
   strata = stratifying.of(roster)
-  dealer = Dealer(sizes)
+  dealer = Dealer(sizes, strata)
 
   Design {
     limits: limits.from_pilot(dealer, tiers, measured.metrics, pilot_seed, pilot_draws),
@@ -322,13 +322,14 @@ pub fn Design.candidate(self, seed: u64, number: Size) -> List<Size> {
   @dealer.deal(seed, :real, number)
 }
 
-// Whether an assignment has the right group sizes and passes every tier.
+// Whether an assignment has the right group sizes, respects the strata and passes every tier.
 pub fn Design.accepts(self, groups: [Size]) -> Bool {
   claim result
     == (has_sizes(groups, @sizes())
+      and has_shares(groups, @sizes(), @dealer.strata)
       and every limit in @limits { limit.distance(groups, @sizes()) <= limit.threshold })
 
-  is_assignment(groups, @sizes()) and limits.passes(@limits, groups)
+  @dealer.allows(groups) and limits.passes(@limits, groups)
 }
 
 fn members_of(ids: [Text], groups: [Size], group_count: Size) -> List<List<Text>> {

@@ -1,5 +1,5 @@
 import random
-import ./inner/samples { roster_of, stores }
+import ./inner/samples { filling, roster_of, stores, with_strata }
 import ./inner/textbook
 
 const two_tiers: List<Tier> = [
@@ -30,6 +30,14 @@ test "each tier keeps its share of the pilot draws that passed the one before" (
   }
 
   expect first == 20 and both == 10
+}
+
+test "with strata, the pilot draws respect them, and a tier keeps its share of those" (seed: u64) {
+  roster = with_strata(stores(40, seed), filling([10, 30]))
+  design = freeze(roster, [16, 24], two_tiers, seed, pilot_draws: 100)
+  pilot = List.filled_by(100, number => design.dealer.deal(seed, :pilot, number))
+  expect pilot.all(groups => groups[..10].sum() == 6)
+  expect pilot.count(groups => passes_by_the_book(design, roster, groups)) == 10
 }
 
 test "draws that tie at a threshold are all kept" {

@@ -1,14 +1,20 @@
 // Deals units into groups of exact sizes. A draw depends only on its seed, its stage and its
 // number, so any draw can be dealt again without those before it.
 
-import random
+import random { Rng }
+import ./rounding
+import ./strata { Stratum, are_respected, has_shares }
 
 // Each stage has its own random numbers, so that a caller who uses one seed throughout doesn't get
 // a pilot draw as the real one.
 pub type Stage = pilot | real | comparison
 
 // `places` has one item for each unit, which is the index of a group.
-pub type Dealer { pub readonly sizes: List<Int>, pub readonly places: List<Size> }
+pub type Dealer {
+  pub readonly sizes: List<Int>,
+  pub readonly places: List<Size>,
+  pub readonly strata: List<Stratum>,
+}
   claim has_sizes(@places, @sizes) and @sizes.size <= @places.size
 
 // Whether each unit is in one of the groups, and each group has its size.
@@ -18,10 +24,10 @@ pub spec fn has_sizes(groups: [Size], sizes: [Int]) -> Bool {
     and every group in 0..sizes.size { groups.count_of(group) == sizes[group] }
 }
 
-pub fn Dealer.new(sizes: [Int]) -> Dealer {
+pub fn Dealer.new(sizes: [Int], strata: [Stratum] = []) -> Dealer {
   require sizes.all(size => size >= 1)
 
-  claim result.sizes == sizes
+  claim result.sizes == sizes and result.strata == strata
 
   var places = List<Size>()
   for group, size in sizes {
@@ -30,17 +36,48 @@ pub fn Dealer.new(sizes: [Int]) -> Dealer {
     places.grow_by(size, group)
   }
 
-  Dealer { sizes, places }
+  Dealer { sizes, places, strata }
 }
 
-// Returns each unit's group. Every assignment with the right sizes is equally likely.
+// Returns each unit's group. Without strata, every assignment with the right sizes is equally
+// likely.
 pub fn Dealer.deal(self, seed: u64, stage: Stage, number: Size) -> List<Size> {
-  claim has_sizes(result, @sizes)
+  claim has_sizes(result, @sizes) and has_shares(result, @sizes, @strata)
 
   var rng = random.stream(seed, number * Stage.all.size + Int(stage))
   var groups = copy @places
-  rng.shuffle(edit groups)
+
+  // One stratum has to give the same draws as none.
+  if @strata.size <= 1 {
+    rng.shuffle(edit groups)
+  } else {
+    @deal_within_strata(edit groups, edit rng)
+  }
+
+  // The rounding isn't proved, so its answer is checked.
+  if not @strata.is_empty() and not @allows(groups) {
+    panic("a draw broke the sizes or the strata")
+  }
+
   groups
+}
+
+fn Dealer.deal_within_strata(self, edit groups: [Size], edit rng: Rng) {
+  counts = rounding.round_shares(@strata.map(stratum => Int(stratum.units.size)), @sizes, edit rng)
+  var hand = List<Size>()
+  for at, stratum in @strata {
+    hand.clear()
+    for group, count in counts[at] { hand.grow_by(count, group) }
+    rng.shuffle(edit hand)
+    for place, unit in stratum.units { groups[unit] = hand[place] }
+  }
+}
+
+// Whether each group has its size, and each stratum has its share of each group.
+pub fn Dealer.allows(self, groups: [Size]) -> Bool {
+  claim result == (has_sizes(groups, @sizes) and has_shares(groups, @sizes, @strata))
+
+  is_assignment(groups, @sizes) and are_respected(groups, @sizes, @strata)
 }
 
 pub fn is_assignment(groups: [Size], sizes: [Int]) -> Bool {

@@ -27,3 +27,40 @@ pub fn small(strata: [Stratum], sizes: [Int], units: Size) -> List<Text> {
     .filter(stratum => sizes.any(size => stratum.units.size * size < units))
     .map(stratum => stratum.name)
 }
+
+// How many of a stratum's units an assignment puts in this group.
+pub spec fn count_in(stratum: Stratum, groups: [Size], group: Int) -> Int {
+  stratum.units.count(unit => groups.get(unit) is some(each) and each == group)
+}
+
+// Whether each stratum has its share of each group, rounded down or up.
+pub spec fn has_shares(groups: [Size], sizes: [Int], strata: [Stratum]) -> Bool {
+  every stratum in strata {
+    every group, size in sizes {
+      is_share(count_in(stratum, groups, group), stratum.units.size * size, groups.size)
+    }
+  }
+}
+
+// Whether `count` is less than 1 away from `product` divided by `units`.
+pub spec fn is_share(count: Int, product: Int, units: Int) -> Bool {
+  (count - 1) * units < product < (count + 1) * units
+}
+
+pub fn are_respected(groups: [Size], sizes: [Int], strata: [Stratum]) -> Bool {
+  claim result == has_shares(groups, sizes, strata)
+
+  var counts = List.filled(sizes.size, 0)
+  for stratum in strata {
+    for unit in stratum.units { counts[groups[unit]] += 1 }
+    for group, size in sizes {
+      if (counts[group] * groups.size - stratum.units.size * size).abs() >= groups.size {
+        return false
+      }
+
+      counts[group] = 0
+    }
+  }
+
+  true
+}

@@ -1,6 +1,7 @@
 // Randomizing within strata, as a caller sees it.
 
-import rerandomize { Design, Roster, Tier, freeze }
+import random
+import rerandomize { Comparing, Design, Outcome, Tier, Trial, freeze }
 import ../inner/samples { filling, roster_of, stores, with_strata }
 
 const regions = [14, 10, 8, 6, 6, 4]
@@ -38,4 +39,157 @@ test "small strata are judged by the smallest group, and come in order of first 
   expect plain_design(names, each([2, 6], [6, 2])).small_strata == ["z", "a"]
   expect plain_design(names, [4, 4]).small_strata.is_empty()
   expect plain_design(List.filled(8, each("", "all")), [1, 7]).small_strata.is_empty()
+}
+
+fn trial_of(outcome: Outcome) -> Trial {
+  match outcome {
+    :assigned(trial) | :warned(trial) => trial
+    :exhausted => panic("the budget ran out")
+  }
+}
+
+// Counts each stratum's units in each group, in order of first appearance.
+fn table_of(names: [Text], groups: [Size], group_count: Size) -> List<List<Size>> {
+  var rows = Map<Text, List<Size>>()
+  for unit, name in names {
+    rows.get_or_insert(name, List.filled(group_count, 0))[groups[unit]] += 1
+  }
+
+  rows.values()
+}
+
+// This is the rule as the ticket words it.
+fn is_fair(names: [Text], groups: [Size], sizes: [Int]) -> Bool {
+  rows = table_of(names, groups, sizes.size)
+  for group, size in sizes {
+    if rows.sum(row => row[group]) != size { return false }
+    for row in rows {
+      share = F64(row.sum() * size) / F64(names.size)
+      if F64(row[group]) != share.floor() and F64(row[group]) != share.ceil() { return false }
+    }
+  }
+
+  true
+}
+
+test "every region is split evenly, and the tier keeps its share of those draws" {
+  names = filling(regions)
+  :assigned(trial) = regional_design(names).draw(2, budget: 1000) else panic("it has a warning")
+  for groups in [trial.groups] + trial.comparison.draws {
+    expect table_of(names, groups, 2) == [[7, 7], [5, 5], [4, 4], [3, 3], [3, 3], [2, 2]]
+  }
+
+  expect trial.comparison.draws.size == 1000 and 8000 <= trial.comparison.tried <= 12_000
+}
+
+test "one stratum for the whole roster gives the same trial as none" {
+  one = regional_design(filling([48]))
+  plain = regional_design([])
+  expect one.limits[0].threshold == plain.limits[0].threshold
+  expect trial_of(one.draw(2)) == trial_of(plain.draw(2))
+}
+
+test "of two odd strata, either may round up" {
+  names = filling([3, 3, 4])
+  comparison = plain_design(names, [5, 5]).compare(2)
+  tables = Set.of(comparison.draws.map(groups => table_of(names, groups, 2)))
+  expect tables.keys().sorted() == [[[1, 2], [2, 1], [2, 2]], [[2, 1], [1, 2], [2, 2]]]
+  expect comparison.warnings == [:few_assignments(54)]
+}
+
+test "a share of four thirds is rounded up a third of the time" {
+  draws = plain_design(filling([4, 8]), [4, 8]).compare(2, Comparing { draws: 30_000 }).draws
+  counts = draws.map(groups => groups[..4].count(group => group == 0))
+  expect counts.all(count => count == 1 or count == 2)
+  expect 9600 <= counts.count(count => count == 2) <= 10_400
+}
+
+test "with three groups, every unit's chances are those of the group sizes" {
+  design = plain_design(filling([3, 3, 4]), [2, 3, 5])
+  comparison = design.compare(2, Comparing { draws: 30_000 })
+  expect comparison.draws.all(groups => groups[6..].count(group => group == 2) == 2)
+  for unit in 0..10 {
+    for group, chance in [0.2, 0.3, 0.5] {
+      count = comparison.draws.count(groups => groups[unit] == group)
+      expect (F64(count) / 30_000.0).is_near(chance, 0.015)
+    }
+  }
+
+  expect design.small_strata == ["s0", "s1", "s2"]
+  expect comparison.warnings.is_empty() and design.draw(2) is :assigned(_)
+}
+
+test "a pair's units may be anywhere in the roster" {
+  design = plain_design(List.filled_by(12, n => "pair {n % 6}"), [6, 6])
+  expect design.compare(2).warnings == [:few_assignments(32)]
+  expect design.accepts(List.filled_by(12, n => Size(n / 6)))
+  expect not design.accepts(List.filled_by(12, n => Size(n % 2)))
+  expect not design.accepts([]) and not design.accepts(List.filled_by(12, n => Size(n / 6 * 2)))
+}
+
+test "strata of one unit each make every assignment equally likely" {
+  var counts = Map<List<Size>, Int>()
+  design = plain_design(filling([1, 1, 1, 1]), [2, 2])
+  for groups in design.compare(2, Comparing { draws: 30_000 }).draws { counts.increment(groups) }
+  expect counts.size == 6 and counts.all((_, count) => 4700 <= count <= 5300)
+}
+
+test "the design accepts just the assignments that respect the strata, and can draw them all" {
+  cases: List<(List<Int>, List<Int>)> = [
+    ([1, 1, 3, 3], [4, 4]),
+    ([2, 5], [1, 2, 4]),
+    ([4, 2, 1], [3, 3, 1]),
+    ([2, 2, 2], [1, 1, 2, 2]),
+  ]
+  for (strata, sizes) in cases {
+    names = filling(strata)
+    design = plain_design(names, sizes)
+    var fair = Set<List<Size>>()
+    for code in 0..sizes.size.pow(names.size) {
+      groups = List.filled_by(names.size, unit => Size(code / sizes.size.pow(unit) % sizes.size))
+      expect design.accepts(groups) == is_fair(names, groups, sizes)
+      if is_fair(names, groups, sizes) { fair.add(groups) }
+    }
+
+    expect Set.of(List.filled_by(5000, number => design.candidate(2, number))) == fair
+  }
+}
+
+type UnitCount = Int where 2 <= it <= 150
+
+test "any strata can be shared between any groups, whatever they're called" (
+  units: UnitCount,
+  seed: u64,
+) {
+  var rng = random.new(seed)
+  most_strata = 1 + rng.below(4 * units)
+  numbers = List.filled_by(units, _ => rng.below(most_strata))
+  var sizes = List.filled(2 + rng.below(min(units - 1, 12)), 1)
+  for _ in sizes.size..units {
+    sizes[min(rng.below(sizes.size), rng.below(sizes.size))] += 1
+  }
+
+  names = numbers.map(number => "{number}")
+  design = plain_design(names, sizes)
+  renamed = plain_design(numbers.map(number => "{1000 - number}"), sizes)
+  for number in 0..5 {
+    groups = design.candidate(seed, number)
+    expect is_fair(names, groups, sizes) and groups == renamed.candidate(seed, number)
+  }
+}
+
+test "strata change no distance, and nothing that's set aside" {
+  names = filling([5, 7])
+  roster = roster_of([
+    ("region", names.map(name => F64(Int(name == "s0")))),
+    ("sales", List.filled_by(12, n => F64(n * n))),
+    ("cents", List.filled_by(12, n => F64(100 * n * n))),
+  ])
+  tiers = [Tier { measurements: roster.measurements, keep: 0.5 }]
+  plain = freeze(roster, [5, 7], tiers, 1, pilot_draws: 100)
+  design = freeze(with_strata(roster, names), [5, 7], tiers, 1, pilot_draws: 100)
+  expect design.set_aside == plain.set_aside and design.set_aside.size == 1
+
+  by_region = List.filled_by(12, n => Size(Int(n >= 5)))
+  expect design.limits[0].distance(by_region, [5, 7]) == plain.limits[0].distance(by_region, [5, 7])
 }
