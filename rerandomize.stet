@@ -143,7 +143,12 @@ pub fn Design.compare(self, seed: u64, comparing: Comparing = Comparing {}) -> C
     or (result.draws.size < comparing.draws and result.tried == comparing.budget)
 
   // The pairs are exactly those that reach the cutoff.
-  claim match chance.pair_cutoff(result.draws.size, @sizes(), comparing.nearly_always) {
+  claim match chance.pair_cutoff(
+    result.draws.size,
+    @sizes(),
+    comparing.nearly_always,
+    @dealer.strata.size,
+  ) {
     some(least) => chance.misses_no_pair(result.together, result.draws, @ids, least)
       and every pair in result.together { chance.is_real_pair(pair, result.draws, @ids, least) }
     none => result.together.is_empty()
@@ -175,7 +180,8 @@ pub fn Design.compare(self, seed: u64, comparing: Comparing = Comparing {}) -> C
 
   search.Sample { draws, tried } =
     search.sample(@dealer, @limits, seed, comparing.draws, comparing.budget)
-  together = chance.joined_pairs(draws, @ids, @sizes(), comparing.nearly_always)
+  strata = @dealer.strata.size
+  together = chance.joined_pairs(draws, @ids, @sizes(), comparing.nearly_always, strata)
 
   var warnings = List<Warning>()
   for tier, limit in @limits {
@@ -190,8 +196,13 @@ pub fn Design.compare(self, seed: u64, comparing: Comparing = Comparing {}) -> C
     if limit.is_idle() { warnings.push(:idle_tier(tier)) }
   }
 
-  can_judge =
-    chance.can_judge(draws.size, @sizes(), comparing.nearly_always, comparing.least_distinct)
+  can_judge = chance.can_judge(
+    draws.size,
+    @sizes(),
+    comparing.nearly_always,
+    comparing.least_distinct,
+    strata,
+  )
   if draws.size < comparing.draws or not can_judge {
     warnings.push(:too_few_comparisons(draws.size))
   }

@@ -64,22 +64,24 @@ pub spec fn is_real_pair(pair: Pair, draws: [List<Size>], ids: [Text], least: In
   }
 }
 
-// Returns the pairs that nearly always land together, more often than the group sizes explain.
+// Returns the pairs that nearly always land together, more often than the group sizes and the
+// strata explain.
 pub fn joined_pairs(
   draws: [List<Size>],
   ids: [Text],
   sizes: [Int],
   nearly_always: NearlyAlways,
+  strata: Size = 0,
 ) -> List<Pair> {
   proved require are_draws(draws, ids.size, sizes.size)
 
-  claim match pair_cutoff(draws.size, sizes, nearly_always) {
+  claim match pair_cutoff(draws.size, sizes, nearly_always, strata) {
     some(least) => misses_no_pair(result, draws, ids, least)
       and every pair in result { is_real_pair(pair, draws, ids, least) }
     none => result.is_empty()
   }
 
-  least = pair_cutoff(draws.size, sizes, nearly_always) else return []
+  least = pair_cutoff(draws.size, sizes, nearly_always, strata) else return []
   pairs.together(draws, ids.size, sizes.size, least).map(tally => Pair {
     first: ids[tally.first],
     second: ids[tally.second],
@@ -305,11 +307,12 @@ pub fn can_judge(
   sizes: [Int],
   nearly_always: NearlyAlways,
   least_distinct: Size,
+  strata: Size = 0,
 ) -> Bool {
   claim if result { draws > 0 and draws / 2 >= least_distinct }
 
   draws / 2 >= least_distinct
-    and pair_cutoff(draws, sizes, nearly_always) is not none
+    and pair_cutoff(draws, sizes, nearly_always, strata) is not none
     and group_cutoffs(draws, sizes, nearly_always).all(least => least is not none)
     and Set.of(sizes).all(size => shut_out_cutoff(draws, sizes, size, nearly_always) is not none)
 }
@@ -328,9 +331,22 @@ pub fn shut_out_cutoff(draws: Size, sizes: [Int], size: Int, nearly_always: Near
   cutoff(draws, elsewhere / units, units * F64(Set.of(sizes).size), nearly_always)
 }
 
-pub fn pair_cutoff(draws: Size, sizes: [Int], nearly_always: NearlyAlways) -> Size? {
+pub fn pair_cutoff(
+  draws: Size,
+  sizes: [Int],
+  nearly_always: NearlyAlways,
+  strata: Size = 0,
+) -> Size? {
   all_pairs = pair_count(sizes.sum())
-  cutoff(draws, sizes.sum(size => pair_count(size)) / all_pairs, all_pairs, nearly_always)
+  chance = if strata <= 1 {
+    sizes.sum(size => pair_count(size)) / all_pairs
+  } else {
+    // A pair's chance depends on its strata, but is never more than if its units chose their groups
+    // independently, since one stratum's rounding up never makes another's likelier.
+    sizes.sum(size => F64(size) * F64(size)) / F64(sizes.sum()).powi(2)
+  }
+
+  cutoff(draws, chance, all_pairs, nearly_always)
 }
 
 fn pair_count(units: Int) -> F64 { F64(units) * F64(units - 1) / 2.0 }

@@ -28,6 +28,14 @@ test "with uneven sizes, the cutoffs allow for false alarms 1% of the time" {
   expect group_cutoffs(100_000, [190, 6, 4], 0.9) == [95_320, 90_000, 90_000]
 }
 
+// These were worked out in the same way, for chances of 0.905 and 0.9038.
+test "with two or more strata, a pair's cutoff is that of two independent units" {
+  expect pair_cutoff(1000, [95, 5], 0.9, strata: each(2, 100)) == 949
+  expect pair_cutoff(100_000, [95, 5], 0.9, strata: 2) == 90_972
+  expect pair_cutoff(100_000, [190, 6, 4], 0.9, strata: 2) == 90_879
+  expect pair_cutoff(100_000, [95, 5], 0.9, strata: 1) == 90_878
+}
+
 // The exact chance of at least `least` heads, from the binomial distribution.
 fn tail(tosses: Size, chance: F64, least: Size) -> F64 {
   var term = chance.powi(tosses), total = 0.0

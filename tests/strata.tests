@@ -1,7 +1,7 @@
 // Randomizing within strata, as a caller sees it.
 
 import random
-import rerandomize { Comparing, Design, Outcome, Tier, Trial, freeze }
+import rerandomize { Comparing, Design, Outcome, Pair, Tier, Trial, freeze }
 import ../inner/samples { filling, roster_of, stores, with_strata }
 
 const regions = [14, 10, 8, 6, 6, 4]
@@ -192,4 +192,37 @@ test "strata change no distance, and nothing that's set aside" {
 
   by_region = List.filled_by(12, n => Size(Int(n >= 5)))
   expect design.limits[0].distance(by_region, [5, 7]) == plain.limits[0].distance(by_region, [5, 7])
+}
+
+test "a pair that the limits and the strata force together is reported" {
+  sales = List.filled_by(24, n => if n == 0 or n == 2 { 1000.0 } else { F64(n) })
+  roster = with_strata(roster_of([("sales", sales)]), filling(List.filled(12, 2)))
+  design = freeze(roster, [12, 12], [Tier { measurements: ["sales"], keep: 0.2 }], 1)
+  expect design.compare(2).together == [
+    Pair { first: "u0", second: "u3", share: 1.0 },
+    Pair { first: "u1", second: "u2", share: 1.0 },
+  ]
+}
+
+// Strata keep their own units apart, so two from different strata are together more often than
+// they'd be with none. In the first case that's 68% of the time, and not 64%.
+test "what the sizes and the strata explain isn't reported, however many the draws" {
+  cases: List<(List<Int>, List<Int>)> = [
+    ([5, 5], [8, 2]),
+    ([2, 2, 2], [3, 3]),
+    ([3, 3, 4, 1], [9, 2]),
+    ([2, 2, 2, 5], [8, 1, 2]),
+  ]
+  (strata, sizes) = cases[each(0..4)]
+  comparing = Comparing { draws: each(500, 20_000), nearly_always: 0.501, least_distinct: 0 }
+  expect plain_design(filling(strata), sizes).compare(2, comparing).warnings.is_empty()
+}
+
+test "one stratum for the whole roster gives the same warnings as none" {
+  // Here a pair that was never apart is beyond luck from 13 draws, but with two strata from 14.
+  comparing = Comparing { draws: each(12, 13, 14), least_distinct: 0 }
+  expect plain_design(filling([16]), [8, 8]).compare(2, comparing)
+    == plain_design(List.filled(16, ""), [8, 8]).compare(2, comparing)
+  expect plain_design(filling([8, 8]), [8, 8]).compare(2, comparing).warnings.is_empty()
+    == (comparing.draws == 14)
 }
