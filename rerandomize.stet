@@ -17,6 +17,7 @@ pub type Roster = rosters.Roster
 pub type Tier = tiering.Tier
 pub type SetAside = tiering.SetAside
 pub type Reason = tiering.Reason
+pub type StratumCounts = stratifying.StratumCounts
 pub type Limit = limits.Limit
 pub type NearlyAlways = chance.NearlyAlways
 pub type Pair = chance.Pair
@@ -243,6 +244,8 @@ pub data Trial {
   groups: List<Size>,
   // The ids in each group, in the roster's order.
   members: List<List<Text>>,
+  // Each stratum's number of units in each group, in order of first appearance in the roster.
+  strata: List<StratumCounts> = [],
   // Its distance on each tier.
   distances: List<F64>,
   // How many draws failed before it.
@@ -314,6 +317,7 @@ pub fn Design.draw(
   trial = Trial {
     groups: found.groups,
     members: members_of(@ids, found.groups, @sizes().size),
+    strata: @dealer.strata.map(stratum => stratum.tally(found.groups, @sizes().size)),
     distances: @limits.map(limit => limits.dealt_distance(limit, found.groups)),
     rejected: found.number,
     comparison: @compare(seed, comparing),

@@ -5,6 +5,9 @@ import ./roster { Roster }
 // `units` has their places in the roster, in order.
 pub data Stratum { name: Text, units: List<Size> }
 
+// `counts` has the number of the stratum's units in each group.
+pub data StratumCounts { name: Text, counts: List<Size> }
+
 // Returns the strata in order of first appearance.
 pub fn of(roster: Roster) -> List<Stratum> {
   var strata = List<Stratum>(), places = Map<Str, Size>()
@@ -63,4 +66,14 @@ pub fn are_respected(groups: [Size], sizes: [Int], strata: [Stratum]) -> Bool {
   }
 
   true
+}
+
+pub fn Stratum.tally(self, groups: [Size], group_count: Size) -> StratumCounts {
+  claim result.name == @name and result.counts.size == group_count
+  claim every group, count in result.counts { count == count_in(self, groups, group) }
+
+  var counts = List.filled(group_count, Size(0))
+  for unit in @units { counts[groups[unit]] += 1 }
+
+  StratumCounts { name: @name, counts }
 }

@@ -1,7 +1,7 @@
 // Randomizing within strata, as a caller sees it.
 
 import random
-import rerandomize { Comparing, Design, Outcome, Pair, Tier, Trial, freeze }
+import rerandomize { Comparing, Design, Outcome, Pair, StratumCounts, Tier, Trial, freeze }
 import ../inner/samples { filling, roster_of, stores, with_strata }
 
 const regions = [14, 10, 8, 6, 6, 4]
@@ -79,6 +79,7 @@ test "every region is split evenly, and the tier keeps its share of those draws"
     expect table_of(names, groups, 2) == [[7, 7], [5, 5], [4, 4], [3, 3], [3, 3], [2, 2]]
   }
 
+  expect trial.strata.map(stratum => stratum.counts) == table_of(names, trial.groups, 2)
   expect trial.comparison.draws.size == 1000 and 8000 <= trial.comparison.tried <= 12_000
 }
 
@@ -86,7 +87,18 @@ test "one stratum for the whole roster gives the same trial as none" {
   one = regional_design(filling([48]))
   plain = regional_design([])
   expect one.limits[0].threshold == plain.limits[0].threshold
-  expect trial_of(one.draw(2)) == trial_of(plain.draw(2))
+
+  expected = trial_of(plain.draw(2))
+  expect expected.strata.is_empty()
+  expect trial_of(one.draw(2))
+    == Trial { ..expected, strata: [StratumCounts { name: "s0", counts: [24, 24] }] }
+}
+
+test "a trial lists what each stratum got, in order of first appearance" (seed: u64) {
+  names: List<Text> = ["z", "b", "b", "a", "b", "z", "b", "a", "a"]
+  trial = trial_of(plain_design(names, [2, 3, 4]).draw(seed, comparing: Comparing { draws: 0 }))
+  expect trial.strata.map(stratum => stratum.name) == ["z", "b", "a"]
+  expect trial.strata.map(stratum => stratum.counts) == table_of(names, trial.groups, 3)
 }
 
 test "of two odd strata, either may round up" {
