@@ -1,8 +1,8 @@
 // Deals units into groups of exact sizes. A draw depends only on its seed, its stage and its
 // number, so any draw can be dealt again without those before it.
 
-import random { Rng }
-import ./rounding
+import random
+import ./batches
 import ./strata { Stratum, are_respected, has_shares }
 
 // Each stage has its own random numbers, so that a caller who uses one seed throughout doesn't get
@@ -14,6 +14,7 @@ pub type Dealer {
   pub readonly sizes: List<Int>,
   pub readonly places: List<Size>,
   pub readonly strata: List<Stratum>,
+  alike: List<List<Size>>,
 }
   claim has_sizes(@places, @sizes) and @sizes.size <= @places.size
 
@@ -36,7 +37,7 @@ pub fn Dealer.new(sizes: [Int], strata: [Stratum] = []) -> Dealer {
     places.grow_by(size, group)
   }
 
-  Dealer { sizes, places, strata }
+  Dealer { sizes, places, strata, alike: batches.by_size(strata) }
 }
 
 // Returns each unit's group. Without strata, every assignment with the right sizes is equally
@@ -51,7 +52,7 @@ pub fn Dealer.deal(self, seed: u64, stage: Stage, number: Size) -> List<Size> {
   if @strata.size <= 1 {
     rng.shuffle(edit groups)
   } else {
-    @deal_within_strata(edit groups, edit rng)
+    batches.deal(@strata, @alike, @sizes, edit groups, edit rng)
   }
 
   // The rounding isn't proved, so its answer is checked.
@@ -60,17 +61,6 @@ pub fn Dealer.deal(self, seed: u64, stage: Stage, number: Size) -> List<Size> {
   }
 
   groups
-}
-
-fn Dealer.deal_within_strata(self, edit groups: [Size], edit rng: Rng) {
-  counts = rounding.round_shares(@strata.map(stratum => Int(stratum.units.size)), @sizes, edit rng)
-  var hand = List<Size>()
-  for at, stratum in @strata {
-    hand.clear()
-    for group, count in counts[at] { hand.grow_by(count, group) }
-    rng.shuffle(edit hand)
-    for place, unit in stratum.units { groups[unit] = hand[place] }
-  }
 }
 
 // Whether each group has its size, and each stratum has its share of each group.

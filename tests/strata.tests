@@ -190,6 +190,63 @@ test "any strata can be shared between any groups, whatever they're called" (
   }
 }
 
+test "hundreds of strata of a few sizes each get their shares" (seed: u64) {
+  var rng = random.new(seed)
+  var names =
+    filling(List.filled_by(60 + rng.below(300), _ => 1 + rng.below(2) * 2 + rng.below(2) * 4))
+  rng.shuffle(edit names)
+  var sizes = List.filled(2 + rng.below(6), 1)
+  for _ in sizes.size..names.size {
+    sizes[min(rng.below(sizes.size), rng.below(sizes.size))] += 1
+  }
+
+  expect is_fair(names, plain_design(names, sizes).candidate(seed, 0), sizes)
+}
+
+test "among many strata, no unit is favored and no pair is together more than by chance" {
+  // These make batches of three and two pairs, of two and one single units, and one stratum of
+  // five.
+  names = filling(List.filled(34, 2) + List.filled(33, 1) + [5] + List.filled(34, 2))
+  sizes = [18, 55, 101]
+  design = plain_design(names, sizes)
+  draws = List.filled_by(20_000, number => design.candidate(2, number))
+
+  // No share here has a standard deviation over 0.0036.
+  by_chance = sizes.sum(size => (F64(size) / 174.0).powi(2))
+  for unit in 0..174 {
+    for group, size in sizes {
+      count = draws.count(groups => groups[unit] == group)
+      expect (F64(count) / 20_000.0).is_near(F64(size) / 174.0, 0.014)
+    }
+
+    for other in [0, 68, 101] {
+      count = draws.count(groups => groups[unit] == groups[other])
+      expect other == unit or F64(count) / 20_000.0 <= by_chance + 0.014
+    }
+  }
+}
+
+test "among many pairs, any two of four equal groups meet equally often" {
+  design = plain_design(filling(List.filled(100, 2)), [50, 50, 50, 50])
+  var counts = Map<List<Size>, Int>()
+  for number in 0..6000 { counts.increment(copy design.candidate(2, number)[..2]) }
+
+  // Each count has a standard deviation of 21.
+  expect counts.size == 12 and counts.all((_, count) => 425 <= count <= 575)
+}
+
+// If this changes, a trial that was published can't be replayed. So don't update it to match.
+test "published seeds replay the same stratified trial" {
+  names = filling([3, 4] + List.filled(40, 2))
+  roster = with_strata(roster_of([("sales", List.filled_by(87, n => F64(n * n)))]), names)
+  design = freeze(roster, [20, 30, 37], [Tier { measurements: ["sales"], keep: 0.1 }], 1, 1000)
+  trial = trial_of(design.draw(2, comparing: Comparing { draws: 10 }))
+  expect design.limits[0].threshold.is_near(0.11067052954378268, 1e-12)
+  expect trial.rejected == 7 and trial.comparison.tried == 79
+  expect trial.groups.map(group => "{group}").join("")
+    == "201121002121210022110122112122021120202122020021221202101121221100220212101121220202121"
+}
+
 test "strata change no distance, and nothing that's set aside" {
   names = filling([5, 7])
   roster = roster_of([
