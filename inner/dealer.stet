@@ -3,7 +3,7 @@
 
 import random
 import ./batches
-import ./strata { Stratum, are_respected, has_shares }
+import ./strata { Stratum, are_respected, are_within, has_shares }
 
 // Each stage has its own random numbers, so that a caller who uses one seed throughout doesn't get
 // a pilot draw as the real one.
@@ -17,6 +17,7 @@ pub type Dealer {
   alike: List<List<Size>>,
 }
   claim has_sizes(@places, @sizes) and @sizes.size <= @places.size
+  claim are_within(@strata, @places.size)
 
 // Whether each unit is in one of the groups, and each group has its size.
 pub spec fn has_sizes(groups: [Size], sizes: [Int]) -> Bool {
@@ -27,6 +28,7 @@ pub spec fn has_sizes(groups: [Size], sizes: [Int]) -> Bool {
 
 pub fn Dealer.new(sizes: [Int], strata: [Stratum] = []) -> Dealer {
   require sizes.all(size => size >= 1)
+  proved require are_within(strata, sizes.sum())
 
   claim result.sizes == sizes and result.strata == strata
 
@@ -61,6 +63,16 @@ pub fn Dealer.deal(self, seed: u64, stage: Stage, number: Size) -> List<Size> {
   }
 
   groups
+}
+
+// What `deal` returns, for specs that need an assignment whether or not its check passes.
+pub spec fn Dealer.dealt(self, seed: u64, stage: Stage, number: Size) -> [Size] {
+  opaque
+
+  claim has_sizes(result, @sizes)
+  claim if @deal(seed, stage, number) returns groups { result == groups }
+
+  if @deal(seed, stage, number) returns _ { @deal(seed, stage, number) } else { @places }
 }
 
 // Whether each group has its size, and each stratum has its share of each group.

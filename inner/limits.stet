@@ -72,7 +72,7 @@ pub spec fn survivors(dealer: Dealer, limits: [Limit], seed: u64, draws: Size) -
 
   if draws == 0 { return [] }
   earlier = survivors(dealer, limits, seed, draws - 1)
-  if is_within(limits, dealer.deal(seed, :pilot, draws - 1)) {
+  if is_within(limits, dealer.dealt(seed, :pilot, draws - 1)) {
     earlier + [draws - 1]
   } else {
     earlier
@@ -83,7 +83,7 @@ pub spec fn survivors(dealer: Dealer, limits: [Limit], seed: u64, draws: Size) -
 pub spec fn is_set_by(limit: Limit, keep: F64, dealer: Dealer, seed: u64, numbers: [Size]) -> Bool {
   require limit.sizes == dealer.sizes, numbers.size <= Size.largest()
 
-  distances = numbers.map(number => dealt_distance(limit, dealer.deal(seed, :pilot, number)))
+  distances = numbers.map(number => dealt_distance(limit, dealer.dealt(seed, :pilot, number)))
   kept = distances.count(distance => distance <= limit.threshold)
   is_threshold(limit.threshold, distances, keep)
     and identical(limit.kept, F64(kept) / F64(numbers.size))
@@ -187,7 +187,7 @@ fn next_limit(
   var passing = List<Size>()
   for index, number in numbers {
     invariant passing == numbers[..index].filter(
-      each => metric.distance(dealer.deal(seed, :pilot, each), dealer.sizes) <= threshold
+      each => metric.distance(dealer.dealt(seed, :pilot, each), dealer.sizes) <= threshold
     )
     invariant passing.size == distances[..index].count(distance => distance <= threshold)
 

@@ -2,6 +2,7 @@
 
 import ./dealer { Dealer, Stage, has_sizes }
 import ./limits { Limit, passes }
+import ./strata { has_shares }
 
 pub data Found { number: Size, groups: List<Size> }
 
@@ -18,12 +19,13 @@ pub fn first_passing(
 
   claim if result is some(found) {
     start <= found.number < end
+      and dealer.deal(seed, stage, found.number) returns _
       and found.groups == dealer.deal(seed, stage, found.number)
       and passes(limits, found.groups)
   }
 
   claim every number in start..(result?.number else end) {
-    not passes(limits, dealer.deal(seed, stage, number))
+    not passes(limits, dealer.dealt(seed, stage, number))
   }
 
   for number in start..end {
@@ -45,7 +47,7 @@ pub spec fn passing_comparisons(
 
   if tried == 0 { return [] }
   earlier = passing_comparisons(dealer, limits, seed, tried - 1)
-  groups = dealer.deal(seed, :comparison, tried - 1)
+  groups = dealer.dealt(seed, :comparison, tried - 1)
   if passes(limits, groups) { earlier + [groups] } else { earlier }
 }
 
@@ -58,6 +60,7 @@ pub fn sample(dealer: Dealer, limits: [Limit], seed: u64, wanted: Size, budget: 
   proved require every limit in limits { limit.sizes == dealer.sizes }
 
   claim every groups in result.draws { has_sizes(groups, dealer.sizes) and passes(limits, groups) }
+  claim every groups in result.draws { has_shares(groups, dealer.sizes, dealer.strata) }
 
   // None that passes is skipped, and it stops at the last one that's wanted.
   claim result.draws == passing_comparisons(dealer, limits, seed, result.tried)

@@ -10,6 +10,8 @@ pub data StratumCounts { name: Text, counts: List<Size> }
 
 // Returns the strata in order of first appearance.
 pub fn of(roster: Roster) -> List<Stratum> {
+  claim are_within(result, roster.units.size)
+
   var strata = List<Stratum>(), places = Map<Str, Size>()
   for at, unit in roster.units {
     if unit.stratum.is_empty() { continue }
@@ -31,16 +33,23 @@ pub fn small(strata: [Stratum], sizes: [Int], units: Size) -> List<Text> {
     .map(stratum => stratum.name)
 }
 
-// How many of a stratum's units an assignment puts in this group.
-pub spec fn count_in(stratum: Stratum, groups: [Size], group: Int) -> Int {
-  stratum.units.count(unit => groups.get(unit) is some(each) and each == group)
+// Whether a roster of this size has every unit of these strata.
+pub spec fn are_within(strata: [Stratum], units: Int) -> Bool {
+  every stratum in strata {
+    every unit in stratum.units { unit < units }
+  }
+}
+
+// How many of these units an assignment puts in this group.
+pub spec fn count_in(units: [Size], groups: [Size], group: Int) -> Int {
+  units.count(unit => groups.get(unit) is some(each) and each == group)
 }
 
 // Whether each stratum has its share of each group, rounded down or up.
 pub spec fn has_shares(groups: [Size], sizes: [Int], strata: [Stratum]) -> Bool {
   every stratum in strata {
     every group, size in sizes {
-      is_share(count_in(stratum, groups, group), stratum.units.size * size, groups.size)
+      is_share(count_in(stratum.units, groups, group), stratum.units.size * size, groups.size)
     }
   }
 }
@@ -51,16 +60,38 @@ pub spec fn is_share(count: Int, product: Int, units: Int) -> Bool {
 }
 
 pub fn are_respected(groups: [Size], sizes: [Int], strata: [Stratum]) -> Bool {
+  proved require are_within(strata, groups.size) and every group in groups { group < sizes.size }
+
+  claim never panics
   claim result == has_shares(groups, sizes, strata)
 
   var counts = List.filled(sizes.size, 0)
-  for stratum in strata {
-    for unit in stratum.units { counts[groups[unit]] += 1 }
+  for at, stratum in strata {
+    invariant counts.size == sizes.size and every count in counts { count == 0 }
+    invariant has_shares(groups, sizes, strata[..at])
+
+    for done, unit in stratum.units {
+      invariant counts.size == sizes.size
+        and every group, count in counts { count == count_in(stratum.units[..done], groups, group) }
+
+      counts[groups[unit]] += 1
+    }
+
     for group, size in sizes {
-      if (counts[group] * groups.size - stratum.units.size * size).abs() >= groups.size {
-        return false
+      invariant counts.size == sizes.size and every each, count in counts {
+        count == if each < group { 0 } else { count_in(stratum.units, groups, each) }
       }
 
+      invariant every each in 0..group {
+        is_share(
+          count_in(stratum.units, groups, each),
+          stratum.units.size * sizes[each],
+          groups.size,
+        )
+      }
+
+      gap = i128(counts[group]) * i128(groups.size) - i128(stratum.units.size) * i128(size)
+      if not (-groups.size < gap < groups.size) { return false }
       counts[group] = 0
     }
   }
@@ -70,7 +101,7 @@ pub fn are_respected(groups: [Size], sizes: [Int], strata: [Stratum]) -> Bool {
 
 pub fn Stratum.tally(self, groups: [Size], group_count: Size) -> StratumCounts {
   claim result.name == @name and result.counts.size == group_count
-  claim every group, count in result.counts { count == count_in(self, groups, group) }
+  claim every group, count in result.counts { count == count_in(@units, groups, group) }
 
   var counts = List.filled(group_count, Size(0))
   for unit in @units { counts[groups[unit]] += 1 }

@@ -16,7 +16,7 @@ spec fn within(limit: Limit, dealer: Dealer, seed: u64, numbers: [Size]) -> [Siz
   require limit.sizes == dealer.sizes
 
   numbers.filter(
-    number => dealt_distance(limit, dealer.deal(seed, :pilot, number)) <= limit.threshold
+    number => dealt_distance(limit, dealer.dealt(seed, :pilot, number)) <= limit.threshold
   )
 }
 
