@@ -60,6 +60,11 @@ pub fn freeze(
   claim if succeeds { result.sizes() == sizes and result.limits.size == tiers.size }
   claim if succeeds { result.ids == roster.units.map(unit => unit.id) }
 
+  // The strata that every draw respects are those that the roster names.
+  claim if succeeds {
+    stratifying.are_named_by(result.dealer.strata, roster.units, roster.units.size)
+  }
+
   // Each measurement is used by its own tier or else named, and never both or twice.
   claim if succeeds {
     every name in roster.measurements {
@@ -212,6 +217,10 @@ pub fn Design.compare(self, seed: u64, comparing: Comparing = Comparing {}) -> C
     warnings.push(:few_assignments(distinct))
   }
 
+  // Either of those two warnings covers a shortage of splits.
+  prove chance.count_splits(draws, draws.size) >= comparing.least_distinct
+    or not warnings.is_empty()
+
   if not together.is_empty() { warnings.push(:joined_pairs(together.size)) }
   warnings.append(chance.fixed_units(draws, @ids, @sizes(), comparing.nearly_always))
 
@@ -298,6 +307,15 @@ pub fn Design.draw(
   // What `compare` claims holds of the trial's comparison too.
   claim if result.trial() is some(trial) { identical(trial.comparison, @compare(seed, comparing)) }
 
+  // Each stratum is listed with what it really got, which is its share of each group.
+  claim if result.trial() is some(trial) {
+    has_shares(trial.groups, @sizes(), @dealer.strata)
+      and trial.strata.size == @dealer.strata.size
+      and every at, stratum in @dealer.strata {
+        stratifying.is_tally(trial.strata[at], stratum, trial.groups, @sizes().size)
+      }
+  }
+
   // The lists of ids say the same as `groups`.
   claim if result.trial() is some(trial) {
     trial.members.size == @sizes().size
@@ -334,6 +352,8 @@ pub proof fn default_budget_is_a_million(design: Design, seed: u64, comparing: C
 
 // Returns one of the draws that `draw` tries for this seed, counting from 0, as for an audit.
 pub fn Design.candidate(self, seed: u64, number: Size) -> List<Size> {
+  claim has_sizes(result, @sizes()) and has_shares(result, @sizes(), @dealer.strata)
+
   @dealer.deal(seed, :real, number)
 }
 

@@ -1,6 +1,6 @@
 // The sets of units that every draw shares fairly between the groups.
 
-import ./roster { Roster }
+import ./roster { Roster, Unit }
 
 // `units` has their places in the roster, in order.
 pub data Stratum { name: Text, units: List<Size> }
@@ -8,12 +8,41 @@ pub data Stratum { name: Text, units: List<Size> }
 // `counts` has the number of the stratum's units in each group.
 pub data StratumCounts { name: Text, counts: List<Size> }
 
-// Returns the strata in order of first appearance.
+// The places of the units that name this stratum, out of the first `end`.
+pub spec fn places_of(units: [Unit], name: Text, end: Size) -> [Size] {
+  claim every at in result { at < end }
+  claim result.is_empty() == every at in 0..min(end, units.size) { units[at].stratum != name }
+
+  if end == 0 { return [] }
+  earlier = places_of(units, name, end - 1)
+  if end <= units.size and units[end - 1].stratum == name { earlier + [end - 1] } else { earlier }
+}
+
+// Whether these are the strata that the first `end` units name, each with just its own units, and
+// in order of first appearance.
+pub spec fn are_named_by(strata: [Stratum], units: [Unit], end: Size) -> Bool {
+  end <= units.size
+    and (every stratum in strata {
+      stratum.name != ""
+        and stratum.units.size > 0
+        and stratum.units == places_of(units, stratum.name, end)
+    })
+    and (every unit in units[..end] {
+      unit.stratum == "" or any stratum in strata { stratum.name == unit.stratum }
+    })
+    and every later in 1..strata.size { strata[later - 1].units[0] < strata[later].units[0] }
+}
+
 pub fn of(roster: Roster) -> List<Stratum> {
-  claim are_within(result, roster.units.size)
+  claim are_named_by(result, roster.units, roster.units.size)
+    and are_within(result, roster.units.size)
 
   var strata = List<Stratum>(), places = Map<Str, Size>()
   for at, unit in roster.units {
+    invariant are_named_by(strata, roster.units, at)
+    invariant every name, place in places { place < strata.size and strata[place].name == name }
+    invariant every place, stratum in strata { places.get(stratum.name) == place }
+
     if unit.stratum.is_empty() { continue }
     if places.get(unit.stratum) is some(place) {
       strata[place].units.push(at)
@@ -99,9 +128,19 @@ pub fn are_respected(groups: [Size], sizes: [Int], strata: [Stratum]) -> Bool {
   true
 }
 
+pub spec fn is_tally(
+  tally: StratumCounts,
+  stratum: Stratum,
+  groups: [Size],
+  group_count: Int,
+) -> Bool {
+  tally.name == stratum.name
+    and tally.counts.size == group_count
+    and every group, count in tally.counts { count == count_in(stratum.units, groups, group) }
+}
+
 pub fn Stratum.tally(self, groups: [Size], group_count: Size) -> StratumCounts {
-  claim result.name == @name and result.counts.size == group_count
-  claim every group, count in result.counts { count == count_in(@units, groups, group) }
+  claim is_tally(result, self, groups, group_count)
 
   var counts = List.filled(group_count, Size(0))
   for unit in @units { counts[groups[unit]] += 1 }
