@@ -119,8 +119,10 @@ pub fn are_respected(groups: [Size], sizes: [Int], strata: [Stratum]) -> Bool {
         )
       }
 
-      gap = i128(counts[group]) * i128(groups.size) - i128(stratum.units.size) * i128(size)
-      if not (-groups.size < gap < groups.size) { return false }
+      // Adding 1 keeps this positive in a fair draw, where a sign would be a hard branch to
+      // predict.
+      excess = i128(counts[group] + 1) * i128(groups.size) - i128(stratum.units.size) * i128(size)
+      if not (0 < excess < 2 * groups.size) { return false }
       counts[group] = 0
     }
   }
