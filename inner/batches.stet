@@ -9,28 +9,27 @@ import ./strata { Stratum }
 // Changing it changes what a seed draws.
 const most_batches = 32
 
-// Returns, for each size of stratum, the indexes of those that have it.
-pub fn by_size(strata: [Stratum]) -> List<List<Size>> {
-  List.filled_by(strata.size, at => Size(at)).group_by(at => strata[at].units.size).values()
+// The strata of one size. Their units are end to end, since dealing mostly waits for memory.
+pub type Alike { size: Size, units: List<Size> }
+
+pub fn by_size(strata: [Stratum]) -> List<Alike> {
+  strata
+    .group_by(stratum => stratum.units.size)
+    .map((size, same) => Alike { size, units: same.flat_map(stratum => stratum.units) })
 }
 
-// Sets each unit's group. `alike` is what `by_size` returns.
-pub fn deal(
-  strata: [Stratum],
-  take alike: List<List<Size>>,
-  sizes: [Int],
-  edit groups: [Size],
-  edit rng: Rng,
-) {
+// Sets each unit's group.
+pub fn deal(kinds: [Alike], sizes: [Int], edit groups: [Size], edit rng: Rng) {
   // A stratum's batch and its turn in it are random, so each has the same mean as the others.
-  for edit same_size in alike { rng.shuffle(edit same_size) }
+  var strata = kinds.map(kind => kind.units.chunks(kind.size).list())
+  for edit alike in strata { rng.shuffle(edit alike) }
 
-  var batches = List<[Size]>()
-  for same_size in alike {
-    for batch in same_size.chunks(same_size.size.ceil_div(most_batches)) { batches.push(batch) }
+  var batches = List<[[Size]]>()
+  for alike in strata {
+    for batch in alike.chunks(alike.size.ceil_div(most_batches)) { batches.push(batch) }
   }
 
-  totals = batches.map(batch => batch.size * strata[batch[0]].units.size)
+  totals = batches.map(batch => batch.size * batch[0].size)
   counts = rounding.round_shares(totals, sizes, edit rng)
 
   var order = List.filled_by(sizes.size, group => Size(group))
@@ -42,11 +41,11 @@ pub fn deal(
     for group in order { places.grow_by(counts[at][group], group) }
 
     // A group's places are side by side, so strata that take turns get as many, give or take one.
-    for turn, stratum in batch {
+    for turn, units in batch {
       hand.clear()
       for place in turn..places.size by batch.size { hand.push(places[place]) }
       rng.shuffle(edit hand)
-      for card, unit in strata[stratum].units { groups[unit] = hand[card] }
+      for card, unit in units { groups[unit] = hand[card] }
     }
   }
 }

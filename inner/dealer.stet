@@ -14,7 +14,7 @@ pub type Dealer {
   pub readonly sizes: List<Int>,
   pub readonly places: List<Size>,
   pub readonly strata: List<Stratum>,
-  alike: List<List<Size>>,
+  alike: List<batches.Alike>,
 }
   claim has_sizes(@places, @sizes) and @sizes.size <= @places.size
   claim are_within(@strata, @places.size)
@@ -54,7 +54,7 @@ pub fn Dealer.deal(self, seed: u64, stage: Stage, number: Size) -> List<Size> {
   if @strata.size <= 1 {
     rng.shuffle(edit groups)
   } else {
-    batches.deal(@strata, @alike, @sizes, edit groups, edit rng)
+    batches.deal(@alike, @sizes, edit groups, edit rng)
   }
 
   // The rounding isn't proved, so its answer is checked.
