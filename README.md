@@ -35,21 +35,52 @@ fn main() {
 
 demo/main.stet is a longer example, which tries strict limits and backs off. Build it with `stet build demo/main.stet -o tmp/demo`.
 
+## Strata
+If a trial is run by region, by clinic or in matched pairs, name each unit's stratum, and every draw will share each stratum fairly between the groups.
+
+```stet
+import trials/rerandomize { Roster, Tier, Unit }
+
+fn main() {
+  regions = ["North", "South", "East", "West", "Coast"]
+  units = List.filled_by(48, n => Unit { id: "store {n}", values: [F64(n * n)], stratum: regions[n % 5] })
+  roster = Roster { measurements: ["sales"], units }
+
+  // The sizes are still for the whole roster, and the limit is all spent on sales.
+  design = rerandomize.freeze(roster, [24, 24], [Tier { measurements: ["sales"], keep: 0.1 }], 1)
+  for name in design.small_strata { Console.print("is {name} misspelled?") }
+
+  match design.draw(seed: 2) {
+    :assigned(trial) => {
+      for stratum in trial.strata { Console.print("{stratum.name}: {stratum.counts}") }
+    }
+    :warned(trial) => Console.print("warnings: {trial.comparison.warnings}")
+    :exhausted => Console.print("no draw passed")
+  }
+}
+```
+
+A stratum's share of a group is its size times the group's size, divided by the roster's. It gets that many units, rounded down or up, so here a region of 10 is split 5 and 5, and one of 9 is split 4 and 5 or 5 and 4. Which strata round up is drawn afresh in each draw, so before the limits apply every unit has the same chance of a group. Names are compared exactly, an empty one counts as none, and either every unit has one or none does. `design.small_strata` names those whose share of some group is under one unit. That's no warning, and it's expected for pairs in three groups.
+
+**Use a stratum** for a category that has to be split exactly. It costs no draws. A unit has just one, so for two categories join their names, as in "North, large". **Use a measurement** for a quantity such as sales, or for a category that only has to be roughly even, or that would cut the strata too fine. Don't list the strata as measurements too, since there's little or nothing left of them to balance.
+
+Where shares are rounded, some assignments can be likelier than others. If more than 32 strata have one size, they're rounded in random batches, and some assignments that the design accepts may never be drawn. Comparison draws are made in the same way as the real one, so a randomization test over them allows for both.
+
 ## The calls
 | Call | What it does |
 |-|-|
-| `freeze(roster, sizes, tiers, pilot_seed, pilot_draws = 10_000)` | Makes the pilot draws, and returns a `Design` with its `limits` and `set_aside`. Bad input fails with a `Problem` |
+| `freeze(roster, sizes, tiers, pilot_seed, pilot_draws = 10_000)` | Makes the pilot draws, and returns a `Design` with its `limits`, `set_aside` and `small_strata`. Bad input fails with a `Problem` |
 | `design.compare(seed, comparing)` | Returns comparison draws, the pairs that nearly always land `together`, and `warnings`, without making the real draw. Call it while you can still change the limits |
 | `design.draw(seed, budget = 1_000_000, comparing)` | Returns `:assigned(trial)`, `:warned(trial)` if its comparison has warnings, or `:exhausted` if none of `budget` draws passed |
-| `design.candidate(seed, number)`, `design.accepts(groups)` | Replay any draw and judge it, for an audit |
+| `design.candidate(seed, number)`, `design.accepts(groups)` | Replay any draw and judge it, for an audit. An assignment that breaks the strata isn't accepted |
 | `limit.distance(groups, sizes)` | Measures any assignment on one tier. It fails with a `Mismatch` unless `sizes` are the design's and `groups` has exactly those sizes |
 
-A `Trial` has each unit's group in `groups`, each group's ids in `members`, its `distances`, the number of draws `rejected` before it, and its `comparison`. Groups, tiers and draws count from 0. To analyze the trial, run a randomization test over `trial.comparison.draws`, since an ordinary t-test doesn't know about the limits.
+A `Trial` has each unit's group in `groups`, each group's ids in `members`, each stratum's `name` and `counts` in `strata`, its `distances`, the number of draws `rejected` before it, and its `comparison`. Groups, tiers and draws count from 0. To analyze the trial, run a randomization test over `trial.comparison.draws`, since an ordinary t-test doesn't know about the limits.
 
 ## How balance is measured
 A tier's distance is the squared Mahalanobis distance from each group's mean to the roster's, weighted by group size and added up. So scale doesn't matter, and correlated measurements don't count twice. A later tier measures only what the earlier ones don't explain, so put the most important tier, with the strictest limit, first.
 
-Each threshold keeps the share `keep` of the pilot draws that passed the earlier tiers. Draws that tie with it pass too, and `limit.kept` is the share that really did. Give a category one 0-or-1 measurement for each of its values.
+Each threshold keeps the share `keep` of the pilot draws that passed the earlier tiers. Draws that tie with it pass too, and `limit.kept` is the share that really did. Distances are over the whole roster, whatever the strata. Give a category that isn't the strata one 0-or-1 measurement for each of its values.
 
 A measurement is set aside, and named, if it's constant, redundant or in no tier. It's redundant if a linear combination of those in use before it explains all but one thousandth of its standard deviation, as sales in cents usually do for sales in whole dollars.
 - A coarser copy, whose rounding errors are over that limit, still counts as a measurement of its own. Leave it out, or those errors will be balanced as if they mattered.
@@ -67,11 +98,12 @@ The numbers here are the defaults of `Comparing { draws: 1000, budget: 10_000_00
 | `too_few_comparisons` | Their budget ran out, or there are too few to judge the four above |
 | `idle_tier` | A tier with a `keep` below 1 rejected no pilot draw |
 
-Pairs and units aren't reported if the group sizes and luck explain them, as for most pairs when the sizes are 95 and 5. That can hide a real one, and with no warning: with those sizes a pair is reported only from 94.8% of 1000 comparison draws, and 200 draws can miss one at 98%. So ask for more draws if one group is much the largest.
+Pairs and units aren't reported if the group sizes, strata and luck explain them, as for most pairs when the sizes are 95 and 5. That can hide a real one, and with no warning: with those sizes a pair is reported only from 94.8% of 1000 comparison draws, and 200 draws can miss one at 98%. So ask for more draws if one group is much the largest.
 
 ## What's proved, and what's tested
 Proved, for every call that returns:
-- **Sizes.** In the assignment and each comparison draw, every unit has one group, and each group has exactly the size that was asked for. `members` agrees with `groups`.
+- **Sizes.** In the assignment and each comparison draw, every unit has one group, and each group has exactly the size that was asked for. `members` agrees with `groups`. With strata, the sizes are checked on every draw, as below.
+- **Strata.** The design's strata are those that the roster names, each with just its own units, in order of first appearance. `trial.strata` has their true counts. `accepts` is true exactly when an assignment has the sizes, gives each stratum its shares rounded down or up, and passes every tier. That a draw has those sizes and shares is checked on every draw, by that same test, and one that didn't would panic. That none does is only tested.
 - **The draw.** The assignment is the first of its seed's draws whose distance is within every tier's threshold, whatever the comparison settings. The outcome is `:exhausted` exactly when no draw within the budget passes. Giving no budget is the same as giving 1,000,000.
 - **Thresholds.** Each is a margin above the distance that keeps the share `keep`, to the nearest draw, of the seed's pilot draws that passed the earlier tiers. A `keep` of 1 gives an infinite one, and `kept` is the share that passed. The proof leaves out a distance that's NaN. That there's never one is only tested, and so is the size of the margin.
 - **Measurements.** Each is either used by the tier that lists it or named in `set_aside`, exactly once. It's called `in_no_tier` exactly when no tier lists it. Telling whether it's constant or redundant is only tested.
@@ -88,7 +120,9 @@ Only tested:
 - That the distance is the Mahalanobis distance, against a textbook version with a covariance matrix.
 - That some draw passes all the thresholds, and that they're the chi-squared quantiles on a large roster.
 - Which measurements are constant or redundant, on both sides of each tolerance, and that they change no trial.
-- That every passing assignment is equally likely, and the variance that's left is what theory predicts.
+- That with strata, each unit's chance of a group is the group's share of the roster, no pair is together more often than two independent units, and a small design can draw every assignment that respects them.
+- That one stratum gives the same trial as none, that renaming strata changes no draw, and which strata are small.
+- That without strata every passing assignment is equally likely, and the variance that's left is what theory predicts.
 - That the pilot, real and comparison streams share no draws, that all 64 bits of a seed count, and that known seeds replay the same trial.
 - That luck reaches a pair's cutoff at most 1% of the time, against the exact binomial distribution.
 - Which units are reported as nearly always in a group, or nearly never, and their shares. The proofs cover only always and never.
@@ -97,3 +131,5 @@ Only tested:
 
 ## Time and memory
 Most of the time goes to the comparison draws, and grows as the limits get stricter. With the defaults and limits that keep 1% of draws, 200 units take a quarter of a second. With 20 measurements, 10,000 units take 12 s and 90 MB, and 50,000 take under two minutes and 440 MB.
+
+With 10,000 units in pairs, in two groups or three, a run takes two or three times as long as without strata. Strata cost more when groups are many: in 100 groups those pairs take about 15 times as long, and in 5,000 groups several minutes.
