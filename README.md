@@ -43,7 +43,8 @@ import trials/rerandomize { Roster, Tier, Unit }
 
 fn main() {
   regions = ["North", "South", "East", "West", "Coast"]
-  units = List.filled_by(48, n => Unit { id: "store {n}", values: [F64(n * n)], stratum: regions[n % 5] })
+  units =
+    List.filled_by(48, n => Unit { id: "store {n}", values: [F64(n * n)], stratum: regions[n % 5] })
   roster = Roster { measurements: ["sales"], units }
 
   // The sizes are still for the whole roster, and the limit is all spent on sales.

@@ -134,11 +134,12 @@ pub fn fixed_units(
     }
 
     for unit, group in groups {
-      // The units before this one have had this draw's vote, and the rest haven't.
+      // The units before this one have had this draw's vote.
       invariant every each in 0..unit {
         is_vote(draws[..number + 1], each, leaders[each], leads[each])
       }
 
+      // The rest haven't.
       invariant every each in unit..ids.size {
         is_vote(draws[..number], each, leaders[each], leads[each])
       }

@@ -159,6 +159,9 @@ pub fn from_pilot(
 
     (limit, still_passing) = next_limit(dealer, metric, tiers[at].keep, seed, passing)
     proof one_more_tier(dealer, limits, limit, seed, draws)
+
+    // So the draws that still pass are the survivors of the tiers so far.
+    prove still_passing == survivors(dealer, limits + [limit], seed, draws)
     limits.push(limit)
     passing = still_passing
   }

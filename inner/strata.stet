@@ -39,6 +39,7 @@ pub fn of(roster: Roster) -> List<Stratum> {
 
   var strata = List<Stratum>(), places = Map<Str, Size>()
   for at, unit in roster.units {
+    // `strata` is right for the units so far, and `places` finds each of them by its name.
     invariant are_named_by(strata, roster.units, at)
     invariant every name, place in places { place < strata.size and strata[place].name == name }
     invariant every place, stratum in strata { places.get(stratum.name) == place }
@@ -95,9 +96,9 @@ pub fn are_respected(groups: [Size], sizes: [Int], strata: [Stratum]) -> Bool {
   claim result == has_shares(groups, sizes, strata)
 
   var counts = List.filled(sizes.size, 0)
-  for at, stratum in strata {
+  for stratum in strata {
+    // Each count is cleared once it's been checked, so one list serves every stratum.
     invariant counts.size == sizes.size and every count in counts { count == 0 }
-    invariant has_shares(groups, sizes, strata[..at])
 
     for done, unit in stratum.units {
       invariant counts.size == sizes.size
