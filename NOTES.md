@@ -1,7 +1,7 @@
 # Notes
 
 ## Open questions
-- Does "programs that give no strata keep working unedited" cover one that lists every case of `Problem` in a `match`, or every field of `Unit` or `Trial` in a pattern? I took it that it doesn't, since the ticket asks for a new refusal and new fields. The compiler tells such a program what to add. Building a `Unit` or a `Trial` needs no edit.
+- Is a copy or a total still redundant when its blanks don't match those of the measurements it comes from? I took it that it's judged as if the means had been typed, since the ticket says that a blank counts as the mean. So sales in cents, blank for one store whose dollars are known, differ from the dollars at that store, and are used and not named. Judging by the known values alone would set them aside, but it would also set aside any second measurement that only two units have. README.md says to leave such a copy out.
 
 ## Rules that must always hold
 1. Every unit is in one group, and every group has exactly the size that I asked for.
@@ -17,6 +17,8 @@
 11. In every draw, each stratum has its share of each group, rounded down or up. Its share is its size times the group's, divided by the roster's. That goes for pilot, real, comparison and replayed draws, and the design accepts no assignment that breaks it.
 12. Before the limits apply, every unit's chance of a group is that group's size divided by the roster's, whatever its stratum.
 13. With no strata, or one for the whole roster, my seeds give the same thresholds, assignment, comparison draws and warnings as they did before there were strata.
+14. Every blank is listed, exactly once, and nothing else is.
+15. A roster with no blanks gives the same thresholds, assignment, comparison draws and warnings as it did before there were blanks.
 
 ## Other rules
 - The user's random numbers are two 64-bit seeds, one for the pilot and one for the real draw, so that both can be published and the draw replayed. The package has no randomness of its own.
@@ -26,7 +28,10 @@
 - Pairs that are nearly always apart aren't reported, since splitting up the largest units is what the limits are for.
 - A loose tier before a strict one gets no warning, though it can leave the strict one little to balance. README.md says to put the strictest first.
 - There have to be two or more groups, of at least one unit each, whose sizes add up to the roster.
-- Ids and measurement names have to be unique, compared exactly. A value that's missing or infinite is refused, even in a measurement that's in no tier.
+- Ids and measurement names have to be unique, compared exactly. An infinite value is refused, even in a measurement that's in no tier, and so is a unit with the wrong number of values.
+- A value that's "not a number" is a blank. In a tier's distance it counts as the mean of that measurement's known values, over the whole roster, whatever the strata. A unit with blanks is assigned like any other, even if all its values are blank.
+- The design lists the blanks by unit id and measurement, in the roster's order of units and then of measurements. That includes a measurement that's set aside or in no tier. A blank isn't a warning.
+- A measurement that's blank for every unit is refused, even if it's in no tier, naming the first in the roster's order. A roster with no units is refused for its group sizes instead.
 - A stratum is a name, compared exactly, and an empty one counts as none. If only some units have one, the design is refused, naming the first without. No strata are refused for their sizes.
 - Which strata round up is drawn afresh in each draw. Strata of equal size are treated alike, and so are equal groups and the units of one stratum. Renaming a stratum changes no draw.
 - Distances, and which measurements are set aside, are worked out over the whole roster, whatever the strata. `limit.distance` also measures an assignment that breaks them.
@@ -35,7 +40,7 @@
 - No tiers at all gives plain randomization. A `keep` of 1 gives an infinite threshold, and a tier whose measurements were all set aside passes every draw. If its `keep` is below 1, it still gets `idle_tier`.
 - A pilot is refused unless about 10 of its draws should pass every tier. The refusal says how many are needed.
 - A threshold is the distance of the last pilot draw that's kept, with 1e-9 added to its square root so that rounding can't split a tie.
-- A measurement is constant if its values are all within 32 steps of a float of each other, which is about 14 digits.
+- A measurement is constant if its known values are all within 32 steps of a float of each other, which is about 14 digits. So one that only one unit has is constant. Whether it's redundant is judged with each blank counted as the mean.
 - Earlier measurements are those that the tiers list first and use. One that was set aside explains nothing, so a call's length is still used after its start and its end.
 - The pilot, the real draw and the comparison draws use separate random numbers, even if they're given one seed.
 - Comparison draws may repeat each other or the real assignment. They say which group each unit gets, so two that only swap equal groups are different draws of one split.
@@ -43,3 +48,4 @@
 - A pair or a unit is reported only if, with no limits, luck would take any of them that far at most 1% of the time. With two or more strata, every pair gets the same allowance, which is for two units that choose their groups independently. Strata put no pair together more often than that.
 - Comparison draws are too few to judge if there are under twice `least_distinct`, or if even a pair that was never apart, or a unit that always or never got a group, wouldn't be reported. Groups of one size count together for never.
 - `nearly_always` has to be above 0.5 and at most 1.
+- A program that lists every refusal, or every field of a record, may need an edit when one is added.
