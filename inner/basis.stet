@@ -21,15 +21,20 @@ pub type Added = scores(List<F64>) | constant | redundant
 
 pub fn Basis.new() -> Basis { Basis {} }
 
-// Takes one measurement's finite value for each unit, and returns what's new in it. If nothing is,
-// the basis stays as it was.
+// Takes one measurement's value for each unit, and returns what's new in it. If nothing is, the
+// basis stays as it was. A NaN is a blank, which counts as the mean of the known values. There has
+// to be at least one of those, and they have to be finite.
 pub fn Basis.add(edit self, values: [F64]) -> Added {
   claim if result is :scores(scores) { scores.size == values.size }
   claim if result is not :scores(_) { identical(self, old self) }
 
   var rest = scaled_below_one(values)
-  if span(rest) <= rounding { return :constant }
+  if span(known(rest)) <= rounding { return :constant }
+
+  // Blanks are filled last, since a mean that was rounded at the size of the values could overflow,
+  // or miss by enough to make a copy look like a new measurement.
   center(edit rest)
+  fill_blanks(edit rest)
   spread = length(rest)
 
   // The second pass removes what the first one's rounding left behind.
@@ -51,7 +56,7 @@ pub fn Basis.add(edit self, values: [F64]) -> Added {
 // Scaling by a power of two is exact, and keeps the squares from overflowing or vanishing.
 fn scaled_below_one(values: [F64]) -> List<F64> {
   var largest = 0.0
-  for value in values { largest = max(largest, value.abs()) }
+  for value in values { largest = largest.max_ignoring_nan(value.abs()) }
   (_, exponent) = largest.frexp()
   values.map(value => value.ldexp(-exponent))
 }
@@ -66,9 +71,24 @@ fn span(values: [F64]) -> F64 {
   most - least
 }
 
+fn known(values: [F64]) -> List<F64> { values.filter(value => not value.is_nan()) }
+
+fn known_mean(values: [F64]) -> F64 {
+  numbers = known(values)
+  math.exact_sum(numbers) / F64(numbers.size)
+}
+
+// A blank stays blank.
 fn center(edit values: [F64]) {
-  mean = math.exact_sum(values) / F64(values.size)
+  mean = known_mean(values)
   for edit value in values { value -= mean }
+}
+
+fn fill_blanks(edit values: [F64]) {
+  mean = known_mean(values)
+  for edit value in values {
+    if value.is_nan() { value = mean }
+  }
 }
 
 fn remove_direction(edit values: [F64], direction: [F64]) {

@@ -120,3 +120,34 @@ test "five units have room for just four measurements" (seed: u64) {
   added = List.filled_by(9, _ => basis.add(List.filled_by(5, _ => rng.normal())))
   expect added.count(each => each == :redundant) == 5
 }
+
+const blank = F64.nan()
+
+test "a blank counts as the mean, however large, small or close together the known values are" {
+  (offset, scale) = each((0.0, 1.0), (0.0, 5e-324), (1e308, 1e307), (1e14, 1.0), (-1e14, 1.0))
+  var typed = Basis(), blanked = Basis()
+  expected = scores_of(edit typed, [7.0 / 3.0, 0.0, 1.0, 7.0 / 3.0, 6.0])
+  values = [blank, 0.0, 1.0, blank, 6.0].map(value => offset + scale * value)
+  for at, score in scores_of(edit blanked, values) { expect score.is_near(expected[at], 1e-14) }
+}
+
+test "blanks don't change whether a measurement is constant" {
+  start = each(0.1, 1.0, -1.5, 1e-300, F64.max_value())
+  steps = each(0..=40)
+  values = List.filled(each(1, 3, 100), start) + [F64.from_bits(start.bits() - u64(steps))]
+  var plain = Basis(), blanked = Basis()
+  expect (blanked.add([blank] + values + [blank]) == :constant) == (plain.add(values) == :constant)
+}
+
+test "a measurement that only one unit has is constant" {
+  var basis = Basis()
+  expect basis.add([blank, 7.0, blank]) == :constant
+}
+
+test "a copy with the same blanks is redundant, however large its offset" {
+  offset = each(0.0, 32.0, 1e14)
+  values = [blank, 0.0, 1.0, blank, 1.0]
+  var basis = Basis()
+  expect basis.add(values) is :scores(_)
+  expect basis.add(values.map(value => offset - 2.0 * value)) == :redundant
+}
