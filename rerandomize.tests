@@ -81,8 +81,8 @@ test "the defaults are those that README.md gives" {
   ) fails :pilot_too_small(10_001)
 }
 
-test "a value that's missing is refused even if no tier uses it" {
-  roster = roster_of([("x", [1.0, 2.0]), ("y", [3.0, F64.nan()])])
+test "an infinite value is refused even if no tier uses it" {
+  roster = roster_of([("x", [1.0, 2.0]), ("y", [3.0, F64.infinity()])])
   expect freeze(roster, [1, 1], [Tier { measurements: ["x"], keep: 0.5 }], 1) fails :not_finite(
     "u1",
     "y",
@@ -263,7 +263,10 @@ test "a design names what it uses and what it sets aside" {
 
 test "freeze checks the roster and the sizes" {
   expect freeze(stores(10, 1), [5, 4], two_tiers, 1) fails :sizes_do_not_match(10)
-  expect freeze(roster_of([("x", [1.0, F64.nan()])]), [1, 1], [], 1) fails :not_finite("u1", "x")
+  expect freeze(roster_of([("x", [])]), [1, 1], [], 1) fails :sizes_do_not_match(0)
+
+  infinite = roster_of([("x", [1.0, F64.infinity()])])
+  expect freeze(infinite, [1, 1], [], 1) fails :not_finite("u1", "x")
 }
 
 const no_comparisons = Comparing { draws: 0 }

@@ -5,6 +5,7 @@ pub type Problem =
   | repeated_measurement(Text)
   | wrong_value_count(unit: Text, found: Int, expected: Int)
   | not_finite(unit: Text, measurement: Text)
+  | all_blank(measurement: Text)
   | missing_stratum(unit: Text)
   | too_few_groups
   | empty_group(Int)
@@ -23,6 +24,7 @@ pub Problem is Shown {
       :wrong_value_count(unit, found, expected) =>
         "unit {unit} has {found.with_noun("value", "values")}, and needs {expected}"
       :not_finite(unit, measurement) => "unit {unit}'s {measurement} isn't a finite number"
+      :all_blank(measurement) => "{measurement} is blank for every unit"
       :missing_stratum(unit) => "unit {unit} has no stratum, though others do"
       :too_few_groups => "there have to be at least two groups"
       :empty_group(group) => "the size of group {group} has to be at least 1"

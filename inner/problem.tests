@@ -4,6 +4,7 @@ test "each refusal says what to mend" {
     (:repeated_measurement("area"), "two measurements have the name area"),
     (:wrong_value_count("Elm", 1, 2), "unit Elm has 1 value, and needs 2"),
     (:not_finite("Elm", "area"), "unit Elm's area isn't a finite number"),
+    (:all_blank("area"), "area is blank for every unit"),
     (:missing_stratum("Elm"), "unit Elm has no stratum, though others do"),
     (:too_few_groups, "there have to be at least two groups"),
     (:empty_group(1), "the size of group 1 has to be at least 1"),

@@ -2,8 +2,8 @@
 
 import ./problem { Problem }
 
-// A unit has one value for each of its roster's measurements, in the same order. Its stratum
-// is a name, such as its region's, and an empty one counts as none.
+// A unit has one value for each of its roster's measurements, in the same order, and `F64.nan()`
+// is a blank. Its stratum is a name, such as its region's, and an empty one counts as none.
 pub data Unit { id: Text, values: List<F64>, stratum: Text = "" }
 
 pub data Roster { measurements: List<Text>, units: List<Unit> }
@@ -14,16 +14,19 @@ pub spec fn are_unique(names: [Text]) -> Bool {
   }
 }
 
-// Whether the ids and names are unique, each unit has a number for each measurement, and either
-// every unit has a stratum or none does.
+// Whether the ids and names are unique, each unit has a number or a blank for each measurement, no
+// measurement has only blanks, and either every unit has a stratum or none does.
 pub spec fn is_valid(roster: Roster) -> Bool {
   are_unique(roster.measurements)
     and are_unique(roster.units.map(unit => unit.id))
     and (roster.units.all(unit => unit.stratum == "")
       or roster.units.all(unit => unit.stratum != ""))
-    and every unit in roster.units {
+    and (every unit in roster.units {
       unit.values.size == roster.measurements.size
-        and every value in unit.values { value.is_finite() }
+        and every value in unit.values { value.is_finite() or value.is_nan() }
+    })
+    and every at in 0..roster.measurements.size {
+      roster.units.is_empty() or any unit in roster.units { unit.values[at].is_finite() }
     }
 }
 
@@ -38,8 +41,15 @@ pub fn check(roster: Roster) fails Problem {
       fail :wrong_value_count(unit.id, unit.values.size, roster.measurements.size)
     }
 
-    if unit.values.find_where(value => not value.is_finite()) is some(at) {
+    if unit.values.find_where(value => value.abs() == F64.infinity()) is some(at) {
       fail :not_finite(unit.id, roster.measurements[at])
+    }
+  }
+
+  // A roster with no units has no blanks. It's refused for its group sizes.
+  for at, name in roster.measurements {
+    if not roster.units.is_empty() and roster.units.all(unit => unit.values[at].is_nan()) {
+      fail :all_blank(name)
     }
   }
 

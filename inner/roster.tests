@@ -14,13 +14,22 @@ test "two measurements can't share a name" {
 
 test "a unit needs one value for each measurement" {
   count = each(0, 1, 3)
-  roster = with_second(Unit { id: "b", values: List.filled(count, 1.0) })
+  roster = with_second(Unit { id: "b", values: List.filled(count, each(1.0, F64.nan())) })
   expect check(roster) fails :wrong_value_count("b", count, 2)
 }
 
-test "a missing or infinite value is refused by name" {
-  value = each(F64.nan(), F64.infinity(), -F64.infinity())
-  expect check(with_second(Unit { id: "b", values: [1.0, value] })) fails :not_finite("b", "area")
+test "an infinite value is refused by name, even after a blank" {
+  values: List<F64> = [each(1.0, F64.nan()), each(F64.infinity(), -F64.infinity())]
+  expect check(with_second(Unit { id: "b", values })) fails :not_finite("b", "area")
+}
+
+test "a unit may be all blanks, but a measurement may not" {
+  var roster = with_second(Unit { id: "b", values: [F64.nan(), -F64.nan()] })
+  expect check(roster) succeeds
+  roster.units[0].values[1] = F64.nan()
+  expect check(roster) fails :all_blank("area")
+  roster.units[0].values[0] = F64.nan()
+  expect check(roster) fails :all_blank("sales")
 }
 
 test "the groups have one place for each unit" {

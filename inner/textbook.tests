@@ -3,9 +3,12 @@
 
 import ./roster { Roster }
 
-// Uses the roster's first `width` measurements.
+// Uses the roster's first `width` measurements. A blank counts as the mean of the known values.
 pub fn distance(roster: Roster, width: Size, groups: [Size], sizes: [Int]) -> F64 {
-  rows = roster.units.map(unit => copy unit.values[..width])
+  rows = roster.units.map(unit => List.filled_by(width, at => {
+    if unit.values[at].is_nan() { mean_of_known(roster, at) } else { unit.values[at] }
+  }))
+
   overall = means(rows, width)
   covariance = List.filled_by(width, a => List.filled_by(width, b => {
     rows.sum(row => (row[a] - overall[a]) * (row[b] - overall[b])) / F64(rows.size - 1)
@@ -24,6 +27,11 @@ pub fn distance(roster: Roster, width: Size, groups: [Size], sizes: [Int]) -> F6
   }
 
   total
+}
+
+fn mean_of_known(roster: Roster, at: Int) -> F64 {
+  known = roster.units.map(unit => unit.values[at]).filter(value => not value.is_nan())
+  known.sum() / F64(known.size)
 }
 
 fn means(rows: [List<F64>], width: Size) -> List<F64> {

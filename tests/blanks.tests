@@ -1,0 +1,145 @@
+// Rosters with blanks, as a caller sees them.
+
+import random
+import rerandomize { Comparing, Design, Roster, SetAside, Tier, Trial, freeze }
+import ../inner/samples { filling, roster_of, stores, with_strata }
+import ../inner/textbook
+
+const blank = F64.nan()
+
+fn tier(take measurements: List<Text>, keep: F64) -> Tier { Tier { measurements, keep } }
+
+// Stores 4 and 10 get `unknown`. The mean of the other 46 is 874.
+fn sales_with(unknown: F64) -> List<F64> {
+  List.filled_by(48, n => if n == 4 or n == 10 { unknown } else { F64(100 + n * n) })
+}
+
+fn areas() -> List<F64> {
+  List.filled_by(48, n => if n == 0 { blank } else { F64(50 + n % 7) })
+}
+
+fn design_on_sales(columns: [(Str, List<F64>)], strata: [Text] = []) -> Design {
+  freeze(with_strata(roster_of(columns), strata), [24, 24], [tier(["sales"], 0.1)], 1)
+}
+
+fn unwarned_trial(design: Design) -> Trial {
+  :assigned(trial) = design.draw(2) else panic("it has a warning, or no assignment")
+  trial
+}
+
+test "distances with a blank, worked out by hand" {
+  roster = roster_of([("sales", [10.0, 20.0, blank, 60.0])])
+  design = freeze(roster, [2, 2], [tier(["sales"], 1.0)], 1)
+  expect design.limits[0].distance([0, 0, 1, 1], [2, 2]).is_near(27.0 / 14.0, 1e-9)
+  expect design.limits[0].distance([0, 1, 0, 1], [2, 2]).is_near(6.0 / 7.0, 1e-9)
+}
+
+test "each measurement has its own mean, and a unit may be all blanks" {
+  roster = roster_of([
+    ("sales", [10.0, blank, 20.0, 30.0, 40.0, 50.0]),
+    ("staff", [blank, blank, 7.0, 2.0, 6.0, 1.0]),
+  ])
+  design = freeze(roster, [3, 3], [tier(["staff", "sales"], 1.0)], 1)
+  expect design.limits[0].distance([0, 0, 0, 1, 1, 1], [3, 3]).is_near(660.0 / 211.0, 1e-9)
+  expect design.draw(2) is :warned(trial) and trial.members[trial.groups[1]].has("u1")
+}
+
+test "blanks give the trial that typing the mean would, and no warning" {
+  blanked = design_on_sales([("sales", sales_with(blank))])
+  typed = design_on_sales([("sales", sales_with(874.0))])
+  expect blanked.limits[0].threshold == typed.limits[0].threshold
+  expect unwarned_trial(blanked) == unwarned_trial(typed)
+}
+
+test "with strata, a blank still counts as the whole roster's mean" {
+  regions = filling([14, 10, 8, 6, 6, 4])
+  blanked = design_on_sales([("sales", sales_with(blank))], regions)
+  typed = design_on_sales([("sales", sales_with(874.0))], regions)
+  expect blanked.limits[0].threshold == typed.limits[0].threshold
+
+  trial = unwarned_trial(blanked)
+  expect trial == unwarned_trial(typed)
+  expect trial.strata.map(stratum => stratum.counts)
+    == [[7, 7], [5, 5], [4, 4], [3, 3], [3, 3], [2, 2]]
+}
+
+test "a blank in a measurement that's in no tier doesn't change the trial" {
+  design = design_on_sales([("sales", sales_with(blank)), ("area", areas())])
+  expect design.set_aside == [SetAside { measurement: "area", reason: :in_no_tier }]
+  expect unwarned_trial(design) == unwarned_trial(design_on_sales([("sales", sales_with(blank))]))
+}
+
+test "a measurement that's all blanks is refused, in a tier or not, and so is an infinite value" {
+  var sales = sales_with(blank)
+  nothing = List.filled(48, blank)
+  expect design_on_sales([("sales", sales), ("area", nothing)]) fails :all_blank("area")
+  expect design_on_sales([("sales", nothing), ("area", areas())]) fails :all_blank("sales")
+
+  sales[7] = F64.infinity()
+  expect design_on_sales([("sales", sales), ("area", areas())]) fails :not_finite("u7", "sales")
+}
+
+// Blanks about a third of the values, but none of the last four stores'.
+fn patchy_stores(seed: u64) -> Roster {
+  var roster = stores(12, seed), rng = random.new(seed)
+  for edit unit in roster.units[..8] {
+    for edit value in unit.values {
+      if rng.below(2) == 0 { value = blank }
+    }
+  }
+
+  roster
+}
+
+test "with blanks anywhere, each tier's distance is the textbook's" (seed: u64) {
+  roster = patchy_stores(seed)
+  tiers = [tier(["sales"], 0.5), tier(["area", "staff"], 0.5)]
+  design = freeze(roster, [5, 3, 4], tiers, seed, pilot_draws: 40)
+  groups = design.candidate(seed, 0)
+  first = textbook.distance(roster, 1, groups, [5, 3, 4])
+  whole = textbook.distance(roster, 3, groups, [5, 3, 4])
+  expect design.limits[0].distance(groups, [5, 3, 4]).is_near(first, 1e-9)
+  expect design.limits[1].distance(groups, [5, 3, 4]).is_near(whole - first, 1e-9)
+}
+
+test "with blanks, a constant and a copy are still named, and change nothing" {
+  sales = sales_with(blank)
+  open = List.filled_by(48, n => if n % 5 == 0 { blank } else { 0.1 })
+  roster = roster_of([("open", open), ("sales", sales), ("cents", sales.map(it => 100.0 * it))])
+  design = freeze(roster, [24, 24], [tier(["open", "sales", "cents"], 0.1)], 1)
+  expect design.set_aside == [
+    SetAside { measurement: "open", reason: :constant },
+    SetAside { measurement: "cents", reason: :redundant },
+  ]
+
+  expect unwarned_trial(design) == unwarned_trial(design_on_sales([("sales", sales)]))
+}
+
+// This is the open question in NOTES.md.
+test "a copy with blanks of its own is used, as it would be with the mean typed" {
+  sales = List.filled_by(48, n => F64(100 + n * n))
+  tiers = [tier(["sales", "copy"], 0.1)]
+  blanked = freeze(roster_of([("sales", sales), ("copy", sales_with(blank))]), [24, 24], tiers, 1)
+  typed = freeze(roster_of([("sales", sales), ("copy", sales_with(874.0))]), [24, 24], tiers, 1)
+  expect blanked.set_aside.is_empty() and blanked.limits == typed.limits
+}
+
+type Cell = F64 where it.is_finite()
+
+test "on any finite values and blanks, some draw passes, with a finite distance" (
+  rows: [[Cell?; 2]; 5],
+  seed: u64,
+) {
+  a = List.filled_by(5, at => rows[at][0].map(cell => F64(cell)) else blank)
+  b = List.filled_by(5, at => rows[at][1].map(cell => F64(cell)) else blank)
+  roster = roster_of([("a", a), ("b", b)])
+  tiers = [tier(["a"], 0.5), tier(["b"], 0.5)]
+  if [a, b].any(values => values.all(value => value.is_nan())) {
+    expect freeze(roster, [2, 3], tiers, seed, pilot_draws: 100) fails :all_blank(_)
+    return
+  }
+
+  design = freeze(roster, [2, 3], tiers, seed, pilot_draws: 100)
+  expect design.draw(seed, budget: 1000, comparing: Comparing { draws: 0 }) is :warned(trial)
+    and trial.distances.all(distance => distance.is_finite() and distance >= 0.0)
+}
