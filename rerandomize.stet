@@ -3,6 +3,7 @@
 
 pub module
 
+import ./inner/blanks
 import ./inner/chance
 import ./inner/dealer { Dealer, has_sizes }
 import ./inner/limits
@@ -14,6 +15,7 @@ import ./inner/tiers as tiering
 
 pub type Unit = rosters.Unit
 pub type Roster = rosters.Roster
+pub type Blank = blanks.Blank
 pub type Tier = tiering.Tier
 pub type SetAside = tiering.SetAside
 pub type Reason = tiering.Reason
@@ -32,6 +34,8 @@ pub type Design {
   pub readonly set_aside: List<SetAside>,
   // The strata whose share of some group is under one unit, as a misspelled one's usually is.
   pub readonly small_strata: List<Text>,
+  // Every blank, in the roster's order of units, and within a unit in its order of measurements.
+  pub readonly blanks: List<Blank>,
   ids: List<Text>,
   dealer: Dealer,
 }
@@ -109,6 +113,7 @@ pub fn freeze(
     limits: limits.from_pilot(dealer, tiers, measured.metrics, pilot_seed, pilot_draws),
     set_aside: measured.set_aside,
     small_strata: stratifying.small(strata, sizes, roster.units.size),
+    blanks: blanks.of(roster),
     ids: roster.units.map(unit => unit.id),
     dealer,
   }

@@ -17,12 +17,13 @@ END
   stet check "$program" 2>&1
 }
 
-check 'Console.print("{design.limits[0].threshold} {limit.sizes} {design.set_aside} {design.small_strata}")'
+check 'Console.print("{design.limits[0].threshold} {limit.sizes} {design.set_aside} {design.small_strata} {design.blanks}")'
 
 for misuse in \
   'design.limits.clear()' \
   'design.set_aside.clear()' \
   'design.small_strata.clear()' \
+  'design.blanks.clear()' \
   'design.dealer = design.dealer' \
   'design = Design { ..design, limits: [] }' \
   'limit.threshold = 9.0' \

@@ -1,7 +1,7 @@
 // Rosters with blanks, as a caller sees them.
 
 import random
-import rerandomize { Comparing, Design, Roster, SetAside, Tier, Trial, freeze }
+import rerandomize { Blank, Comparing, Design, Roster, SetAside, Tier, Trial, freeze }
 import ../inner/samples { filling, roster_of, stores, with_strata }
 import ../inner/textbook
 
@@ -34,12 +34,16 @@ test "distances with a blank, worked out by hand" {
   expect design.limits[0].distance([0, 1, 0, 1], [2, 2]).is_near(6.0 / 7.0, 1e-9)
 }
 
-test "each measurement has its own mean, and a unit may be all blanks" {
+fn sales_and_staff() -> Design {
   roster = roster_of([
     ("sales", [10.0, blank, 20.0, 30.0, 40.0, 50.0]),
     ("staff", [blank, blank, 7.0, 2.0, 6.0, 1.0]),
   ])
-  design = freeze(roster, [3, 3], [tier(["staff", "sales"], 1.0)], 1)
+  freeze(roster, [3, 3], [tier(["staff", "sales"], 1.0)], 1)
+}
+
+test "each measurement has its own mean, and a unit may be all blanks" {
+  design = sales_and_staff()
   expect design.limits[0].distance([0, 0, 0, 1, 1, 1], [3, 3]).is_near(660.0 / 211.0, 1e-9)
   expect design.draw(2) is :warned(trial) and trial.members[trial.groups[1]].has("u1")
 }
@@ -122,6 +126,30 @@ test "a copy with blanks of its own is used, as it would be with the mean typed"
   blanked = freeze(roster_of([("sales", sales), ("copy", sales_with(blank))]), [24, 24], tiers, 1)
   typed = freeze(roster_of([("sales", sales), ("copy", sales_with(874.0))]), [24, 24], tiers, 1)
   expect blanked.set_aside.is_empty() and blanked.limits == typed.limits
+}
+
+fn listed(design: Design) -> List<Text> { design.blanks.map(each => "{each}") }
+
+test "a blank is listed by unit and measurement" {
+  roster = roster_of([("sales", [10.0, 20.0, blank, 60.0])])
+  expect freeze(roster, [2, 2], [tier(["sales"], 1.0)], 1).blanks
+    == [Blank { unit: "u2", measurement: "sales" }]
+}
+
+test "a mean that was typed isn't a blank" {
+  expect design_on_sales([("sales", sales_with(874.0))]).blanks.is_empty()
+  expect listed(design_on_sales([("sales", sales_with(blank))]))
+    == ["unit u4's sales is blank", "unit u10's sales is blank"]
+}
+
+test "a unit's blanks are in the roster's order of measurements, and not the tier's" {
+  expect listed(sales_and_staff())
+    == ["unit u0's staff is blank", "unit u1's sales is blank", "unit u1's staff is blank"]
+}
+
+test "blanks are listed even if their measurement is in no tier" {
+  expect listed(design_on_sales([("sales", sales_with(blank)), ("area", areas())]))
+    == ["unit u0's area is blank", "unit u4's sales is blank", "unit u10's sales is blank"]
 }
 
 type Cell = F64 where it.is_finite()
