@@ -69,6 +69,13 @@ pub fn freeze(
     stratifying.are_named_by(result.dealer.strata, roster.units, roster.units.size)
   }
 
+  // The blanks are listed in order, each exactly once, and nothing else is.
+  claim if succeeds {
+    result.blanks == blanks.in_order(roster.units, roster.measurements)
+  }
+
+  claim if succeeds { blanks.are_just_those_of(result.blanks, roster) }
+
   // Each measurement is used by its own tier or else named, and never both or twice.
   claim if succeeds {
     every name in roster.measurements {
