@@ -46,15 +46,8 @@ pub fn of(roster: Roster) -> List<Blank> {
 
   var blanks = List<Blank>()
   for row, unit in roster.units {
-    invariant blanks == in_order(roster.units[..row], roster.measurements)
-    invariant every place, other in roster.units {
-      every column, name in roster.measurements {
-        blanks.count_of(Blank { unit: other.id, measurement: name })
-          == Int(place < row and other.values[column].is_nan())
-      }
-    }
-
     for at, measurement in roster.measurements {
+      // Both claims hold of the earlier units, and of this one's earlier measurements.
       invariant blanks
         == in_order(roster.units[..row], roster.measurements)
           + in_unit(unit, roster.measurements, at)
