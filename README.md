@@ -67,10 +67,32 @@ A stratum's share of a group is its size times the group's size, divided by the 
 
 Where shares are rounded, some assignments can be likelier than others. If more than 32 strata have one size, they're rounded in random batches, and some assignments that the design accepts may never be drawn. Comparison draws are made in the same way as the real one, so a randomization test over them allows for both.
 
+## Blanks
+If you don't know a value, give `F64.nan()`, which is "not a number". Don't type 0, which would be balanced as if it were real.
+
+```stet
+import trials/rerandomize { Roster, Tier, Unit }
+
+fn main() {
+  var units = List.filled_by(48, n => Unit { id: "store {n}", values: [F64(100 + n * n)] })
+  units[4].values[0] = F64.nan()  // This store is new, and has no sales for last year.
+  roster = Roster { measurements: ["sales"], units }
+
+  design = rerandomize.freeze(roster, [24, 24], [Tier { measurements: ["sales"], keep: 0.1 }], 1)
+  for blank in design.blanks { Console.print("find {blank.measurement} for {blank.unit}") }
+}
+```
+
+In a tier's distance, a blank counts as the mean of that measurement's known values, over the whole roster, whatever the strata. A unit with blanks is assigned like any other, even if all its values are blank.
+
+`design.blanks` lists every blank by its `unit`'s id and its `measurement`, even one that's in no tier. It's in the roster's order of units, and within a unit in its order of measurements. A blank isn't a warning, so read the list before you draw, and freeze again if you fill any in. It also shows a NaN that you didn't mean, such as one from 0 divided by 0.
+
+A measurement that's blank for every unit is refused with `all_blank`, even if it's in no tier. An infinite value is refused too, and so is a unit with the wrong number of values.
+
 ## The calls
 | Call | What it does |
 |-|-|
-| `freeze(roster, sizes, tiers, pilot_seed, pilot_draws = 10_000)` | Makes the pilot draws, and returns a `Design` with its `limits`, `set_aside` and `small_strata`. Bad input fails with a `Problem` |
+| `freeze(roster, sizes, tiers, pilot_seed, pilot_draws = 10_000)` | Makes the pilot draws, and returns a `Design` with its `limits`, `set_aside`, `small_strata` and `blanks`. Bad input fails with a `Problem` |
 | `design.compare(seed, comparing)` | Returns comparison draws, the pairs that nearly always land `together`, and `warnings`, without making the real draw. Call it while you can still change the limits |
 | `design.draw(seed, budget = 1_000_000, comparing)` | Returns `:assigned(trial)`, `:warned(trial)` if its comparison has warnings, or `:exhausted` if none of `budget` draws passed |
 | `design.candidate(seed, number)`, `design.accepts(groups)` | Replay any draw and judge it, for an audit. An assignment that breaks the strata isn't accepted |
@@ -85,6 +107,7 @@ Each threshold keeps the share `keep` of the pilot draws that passed the earlier
 
 A measurement is set aside, and named, if it's constant, redundant or in no tier. It's redundant if a linear combination of those in use before it explains all but one thousandth of its standard deviation, as sales in cents usually do for sales in whole dollars.
 - A coarser copy, whose rounding errors are over that limit, still counts as a measurement of its own. Leave it out, or those errors will be balanced as if they mattered.
+- Blanks count as the mean here too. So a copy or a total whose blanks don't match those of the measurements it comes from is usually not redundant. Leave it out, or part of the limit will go to balancing the units with those blanks.
 - A real measurement can be set aside too, such as an end time beside a start time. When the difference is what matters, list the difference.
 
 ## Warnings
@@ -108,6 +131,7 @@ Proved, for every call that returns:
 - **The draw.** The assignment is the first of its seed's draws whose distance is within every tier's threshold, whatever the comparison settings. The outcome is `:exhausted` exactly when no draw within the budget passes. Giving no budget is the same as giving 1,000,000.
 - **Thresholds.** Each is a margin above the distance that keeps the share `keep`, to the nearest draw, of the seed's pilot draws that passed the earlier tiers. A `keep` of 1 gives an infinite one, and `kept` is the share that passed. The proof leaves out a distance that's NaN. That there's never one is only tested, and so is the size of the margin.
 - **Measurements.** Each is either used by the tier that lists it or named in `set_aside`, exactly once. It's called `in_no_tier` exactly when no tier lists it. Telling whether it's constant or redundant is only tested.
+- **Blanks.** `design.blanks` has every blank exactly once, in the roster's order, and nothing else. What a blank counts as is only tested.
 - **Comparison draws.** They're the first that pass the same thresholds, in order and with none skipped, from the seed's comparison stream. There are as many as were asked for, unless their budget ran out.
 - **Pairs.** `together` has every pair that shares a group in at least a cutoff number of the comparison draws, with its true share, and no other pair. The cutoff, which comes from `nearly_always` and the allowance for luck, is only tested.
 - **Warnings.** Whatever the cutoffs are, a pair that was never apart in the comparison draws is reported, and so is a unit that never changed groups, or else you get `too_few_comparisons`. If there's no warning, every unit got a group of each size in some comparison draw. The outcome is never `:assigned` if a pair was reported, there's a warning, comparison draws are missing, or they hold fewer than `least_distinct` different splits.
@@ -119,6 +143,7 @@ The compiler keeps the thresholds frozen: callers can only read them, and `draw`
 
 Only tested:
 - That the distance is the Mahalanobis distance, against a textbook version with a covariance matrix.
+- That a blank counts as the mean, with or without strata, gives no warning, and leaves the known values balanced. That a roster with no blanks gives the trial it always did is tested by replaying known seeds.
 - That some draw passes all the thresholds, and that they're the chi-squared quantiles on a large roster.
 - Which measurements are constant or redundant, on both sides of each tolerance, and that they change no trial.
 - That with strata, each unit's chance of a group is the group's share of the roster, no pair is together more often than two independent units, and a small design can draw every assignment that respects them.
@@ -131,6 +156,6 @@ Only tested:
 - That a roomy design gets no warnings, when a tier is idle, and which `Problem` each refusal gives.
 
 ## Time and memory
-Most of the time goes to the comparison draws, and grows as the limits get stricter. With the defaults and limits that keep 1% of draws, 200 units take a quarter of a second. With 20 measurements, 10,000 units take 12 s and 90 MB, and 50,000 take under two minutes and 440 MB.
+Most of the time goes to the comparison draws, and grows as the limits get stricter. With the defaults and limits that keep 1% of draws, 200 units take a quarter of a second. With 20 measurements, 10,000 units take 12 s and 90 MB, and 50,000 take under two minutes and 440 MB. Blanks add no time to the draws, and listing 900,000 of them adds about 70 MB.
 
 With 10,000 units in pairs, in two groups or three, a run takes two or three times as long as without strata. Strata cost more when groups are many: in 100 groups those pairs take about 15 times as long, and in 5,000 groups several minutes.
