@@ -126,18 +126,21 @@ Pairs and units aren't reported if the group sizes, strata and luck explain them
 
 ## What's proved, and what's tested
 Proved, for every call that returns:
-- **Sizes.** In the assignment and each comparison draw, every unit has one group, and each group has exactly the size that was asked for. `members` agrees with `groups`. With strata, the sizes are checked on every draw, as below.
-- **Strata.** The design's strata are those that the roster names, each with just its own units, in order of first appearance. `trial.strata` has their true counts. `accepts` is true exactly when an assignment has the sizes, gives each stratum its shares rounded down or up, and passes every tier. That a draw has those sizes and shares is checked on every draw, by that same test, and one that didn't would panic. That none does is only tested.
+- **Sizes.** In the assignment and each comparison draw, every unit has one group, and each group has exactly the size that was asked for. `members` agrees with `groups`.
+- **Strata.** The design's strata are those that the roster names, each with just its own units, in order of first appearance. `trial.strata` has their true counts. `accepts` is true exactly when an assignment has the sizes, gives each stratum its shares rounded down or up, and passes every tier.
 - **The draw.** The assignment is the first of its seed's draws whose distance is within every tier's threshold, whatever the comparison settings. The outcome is `:exhausted` exactly when no draw within the budget passes. Giving no budget is the same as giving 1,000,000.
-- **Thresholds.** Each is a margin above the distance that keeps the share `keep`, to the nearest draw, of the seed's pilot draws that passed the earlier tiers. A `keep` of 1 gives an infinite one, and `kept` is the share that passed. The proof leaves out a distance that's NaN. That there's never one is only tested, and so is the size of the margin.
-- **Measurements.** Each is either used by the tier that lists it or named in `set_aside`, exactly once. It's called `in_no_tier` exactly when no tier lists it. Telling whether it's constant or redundant is only tested.
+- **Thresholds.** Each comes from the pilot draws that passed the earlier tiers. It's the distance that keeps the share `keep` of them, to the nearest draw, plus a margin for ties. A `keep` of 1 gives an infinite threshold, and `kept` is the share that passed. This assumes that no distance is NaN, which is only tested, as is the size of the margin.
+- **Measurements.** Each is named exactly once, either in its own tier's `limit.measurements` or in `set_aside`. It's called `in_no_tier` exactly when no tier lists it. Telling whether it's constant or redundant is only tested.
 - **Blanks.** `design.blanks` has every blank exactly once, in the roster's order, and nothing else. What a blank counts as is only tested.
 - **Comparison draws.** They're the first that pass the same thresholds, in order and with none skipped, from the seed's comparison stream. There are as many as were asked for, unless their budget ran out.
 - **Pairs.** `together` has every pair that shares a group in at least a cutoff number of the comparison draws, with its true share, and no other pair. The cutoff, which comes from `nearly_always` and the allowance for luck, is only tested.
-- **Warnings.** Whatever the cutoffs are, a pair that was never apart in the comparison draws is reported, and so is a unit that never changed groups, or else you get `too_few_comparisons`. If there's no warning, every unit got a group of each size in some comparison draw. The outcome is never `:assigned` if a pair was reported, there's a warning, comparison draws are missing, or they hold fewer than `least_distinct` different splits.
-- **Refusals.** `freeze` refuses every roster, list of sizes or list of tiers that breaks the rules in NOTES.md, and refuses others only with `pilot_too_small`. How many pilot draws it asks for is only tested. `limit.distance` fails exactly when it isn't given an assignment with the design's sizes.
+- **Warnings.** Unless you get `too_few_comparisons`, a pair that was never apart in the comparison draws is reported, and so is a unit that never changed groups. If there's no warning, every unit got a group of each size in some comparison draw. An `:assigned` trial has no warning and no reported pair. It has all the comparison draws that were asked for, and they hold at least `least_distinct` different splits.
+- **Refusals.** `freeze` refuses every roster, list of sizes or list of tiers that breaks the rules in NOTES.md, and refuses others only with `pilot_too_small`. Which pilots it refuses as too small is only tested. `limit.distance` fails exactly when it isn't given an assignment with the design's sizes.
 
-These proofs take the distance and the shuffle as the code computes them. They don't show that `freeze`, `compare` or `draw` can't panic: indexes and sums that aren't proved are checked at run time, and so is the range of `nearly_always`.
+These proofs share three gaps:
+- **That the groups are really balanced, and the draws fair, is only tested.** The proofs take the distance and the shuffle as the code computes them. They don't show that a tier's distance comes from the values of the measurements that it names.
+- **With strata, the group sizes and each stratum's shares are checked on every draw,** and a draw that broke them would panic. That none does is only tested.
+- **They don't rule out other panics.** Indexes and sums that aren't proved are checked at run time, and so is the range of `nearly_always`.
 
 The compiler keeps the thresholds frozen: callers can only read them, and `draw` can't change a `Design`. test/frozen.sh checks that a caller's attempts to change one are refused.
 
