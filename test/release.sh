@@ -1,0 +1,31 @@
+#!/bin/sh
+# Checks that a new project which adds this package can be released, and what it then prints.
+set -eu
+
+package=$PWD
+work=$(mktemp -d)
+trap 'rm -rf "$work"' EXIT
+
+# Prints one of README.md's examples, counting from 1.
+example() {
+  awk -v wanted="$1" '/^```/ { inside = /stet/ && ++seen == wanted; next } inside' README.md
+}
+
+# Takes a name and the output that's expected, and reads the program from standard input.
+check() (
+  stet new "$work/$1" tool empty < /dev/null > /dev/null
+  cd "$work/$1"
+  cat > src/main.stet
+  stet add "$package" trials/rerandomize
+  stet release
+  printed=$(out/main)
+  if [ "$printed" != "$2" ]; then
+    echo "$1 printed: $printed"
+    exit 1
+  fi
+)
+
+stores() { echo "store $*" | sed 's/\([0-9]\) /\1, store /g'; }
+
+example 1 | check tiers "$(stores 1 2 5 7 9 10 15 16 18 22 24 25 26 27 28 30 31 33 34 37)
+$(stores 0 3 4 6 8 11 12 13 14 17 19 20 21 23 29 32 35 36 38 39)"
