@@ -29,3 +29,38 @@ stores() { echo "store $*" | sed 's/\([0-9]\) /\1, store /g'; }
 
 example 1 | check tiers "$(stores 1 2 5 7 9 10 15 16 18 22 24 25 26 27 28 30 31 33 34 37)
 $(stores 0 3 4 6 8 11 12 13 14 17 19 20 21 23 29 32 35 36 38 39)"
+
+example 2 | check strata "North: [5, 5]
+South: [5, 5]
+East: [5, 5]
+West: [5, 4]
+Coast: [4, 5]"
+
+example 3 | check blanks "find sales for store 4"
+
+if [ -n "$(example 4)" ]; then
+  echo "README.md has an example that isn't released here"
+  exit 1
+fi
+
+# What a release has to prove depends on the calls that it reaches, so these make the other ones.
+caller() {
+  cat <<END
+import trials/rerandomize { Roster, Tier, Unit }
+
+fn main() {
+  units = List.filled_by(48, n => Unit { id: "store {n}", values: [F64(100 + n * n)] })
+  roster = Roster { measurements: ["sales"], units }
+  design = rerandomize.freeze(roster, [24, 24], [Tier { measurements: ["sales"], keep: 0.1 }], 1)
+  $1
+}
+END
+}
+
+caller 'Console.print("{design.compare(2).draws.size}")' | check comparing 1000
+
+caller ':assigned(trial) = design.draw(2) else return
+  groups = design.candidate(2, trial.rejected)
+  distance = design.limits[0].distance(groups, design.sizes())
+  Console.print("{design.accepts(groups)} {distance == trial.distances[0]}")' |
+  check audit "true true"
