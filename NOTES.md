@@ -19,6 +19,7 @@
 13. With no strata, or one for the whole roster, my seeds give the same thresholds, assignment, comparison draws and warnings as they did before there were strata.
 14. Every blank is listed, exactly once, and nothing else is.
 15. A roster with no blanks gives the same thresholds, assignment, comparison draws and warnings as it did before there were blanks.
+16. Each of README.md's examples can be released from a new project, with no proofs of its own.
 
 ## Other rules
 - The user's random numbers are two 64-bit seeds, one for the pilot and one for the real draw, so that both can be published and the draw replayed. The package has no randomness of its own.

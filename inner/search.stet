@@ -1,7 +1,7 @@
 // Redraws until an assignment passes.
 
 import ./dealer { Dealer, Stage, has_sizes }
-import ./limits { Limit, passes }
+import ./limits { Limit, is_within, passes }
 import ./strata { has_shares }
 
 pub data Found { number: Size, groups: List<Size> }
@@ -36,19 +36,18 @@ pub fn first_passing(
   none
 }
 
-// The comparison draws that pass, in order, out of the seed's first `tried`.
+// The comparison draws that pass, in order, out of the seed's first `tried`. `compare`'s claims use
+// this, so it mustn't call `passes`, which stops a caller's release from proving them.
 pub spec fn passing_comparisons(
   dealer: Dealer,
   limits: [Limit],
   seed: u64,
   tried: Size,
 ) -> [List<Size>] {
-  require every limit in limits { limit.sizes == dealer.sizes }
-
   if tried == 0 { return [] }
   earlier = passing_comparisons(dealer, limits, seed, tried - 1)
   groups = dealer.dealt(seed, :comparison, tried - 1)
-  if passes(limits, groups) { earlier + [groups] } else { earlier }
+  if is_within(limits, groups) { earlier + [groups] } else { earlier }
 }
 
 // `tried` counts the draws that it took to find them.
