@@ -151,3 +151,52 @@ test "a copy with the same blanks is redundant, however large its offset" {
   expect basis.add(values) is :scores(_)
   expect basis.add(values.map(value => offset - 2.0 * value)) == :redundant
 }
+
+test "just the units where a measurement is known decide whether a thousandth of it is new" {
+  new_share = each(0.0, 1e-9, 0.99e-3, 1.01e-3, 0.1)
+  scale = each(1e-200, 1.0, 7e9)
+  elsewhere = each(3.0, -1e6, 1e20, 1e300)
+
+  // On the first four units, these two are uncorrelated and have the same standard deviation.
+  earlier = [1.0, 1.0, -1.0, -1.0, elsewhere]
+  new = [1.0, -1.0, 1.0, -1.0, blank]
+  var basis = Basis()
+  _ = basis.add(earlier)
+  added = basis.add(List.filled_by(5, at => scale * (9.0 + earlier[at] + new_share * new[at])))
+  expect (added == :redundant) == (new_share < 1e-3)
+}
+
+test "an earlier measurement's blank counts as its mean, where a later one is known" {
+  typed = each(3.0, 3.1)
+  var basis = Basis()
+  _ = basis.add([blank, 0.0, 1.0, 2.0, 9.0])
+  expect (basis.add([typed, 0.0, 1.0, 2.0, blank]) == :redundant) == (typed == 3.0)
+}
+
+test "only the measurements in use count toward the units that have to be known" {
+  var basis = Basis()
+  _ = basis.add(sales)
+  expect basis.add(sales) == :redundant and basis.add([7.0; 6]) == :constant
+  expect basis.add(sales[..3] + [blank; 3]) == :redundant
+  expect basis.add(area) is :scores(_)
+  expect basis.add(sales[..4] + [blank; 2]) == :redundant
+  expect basis.add(sales[..3] + [blank; 3]) is :scores(_)
+}
+
+test "on the known units, an earlier measurement's rounding errors explain nothing" {
+  // Apart from the last unit and a rounding error, this is a constant, or a copy of the first.
+  second = each([0.3, 0.1 + 0.2, 0.3, 0.3, 0.3, 9.0], [0.1, 0.1 + 0.2, 0.7, 0.2, 0.9, 9.0])
+  var basis = Basis()
+  _ = basis.add([0.1, 0.3, 0.7, 0.2, 0.9, 0.5])
+  expect basis.add(second) is :scores(_)
+  expect basis.add([0.0, 1.0, 0.0, 0.0, 0.0, blank]) is :scores(_)
+}
+
+test "on the known units, even a small difference between earlier measurements explains a copy" {
+  lengths = [6.0, 1.0, 3.0, 3.0, 8.0, 1e7]
+  starts = sales.map(value => 1e7 * value)
+  var basis = Basis()
+  _ = basis.add(starts)
+  expect basis.add(List.filled_by(6, at => starts[at] + lengths[at])) is :scores(_)
+  expect basis.add(lengths[..5] + [blank]) == :redundant
+}

@@ -1,6 +1,7 @@
 // Copies and totals that have blanks, as a caller sees them.
 
-import rerandomize { Blank, Design, SetAside, Tier, freeze }
+import random
+import rerandomize { Blank, Comparing, Design, SetAside, Tier, freeze }
 import ../inner/samples { filling, roster_of, with_strata }
 
 const sales: List<F64> = List.filled_by(48, n => F64(100 + n * n))
@@ -61,4 +62,44 @@ test "a copy has to be known for two more units than there are earlier measureme
 test "a copy with the same blanks is redundant, even if just two units have it" {
   design = design_on([("sales", known_for_first(sales, 2)), ("cents", known_for_first(cents, 2))])
   expect design.set_aside == [redundant("cents")]
+}
+
+type PartCount = Int where 1 <= it <= 5
+
+test "any total is redundant wherever its blanks are, so long as enough of it is known" (
+  count: PartCount,
+  has_strata: Bool,
+  seed: u64,
+) {
+  var rng = random.new(seed), parts = List<(Str, List<F64>)>()
+  var whole = List.filled(16, 100.0 * rng.normal())
+  for name in ["a", "b", "c", "d", "e"][..count] {
+    // A part's blank makes the total blank too.
+    var part = List.filled_by(16, _ => 50.0 + rng.normal())
+    if rng.below(2) == 0 { part[rng.below(16)] = F64.nan() }
+    weight = rng.normal()
+    for unit, value in part { whole[unit] += weight * value }
+    parts.push((name, part))
+  }
+
+  first = Tier { measurements: parts.map(part => "{part.0}"), keep: 0.5 }
+  parts.push(("last", List.filled_by(16, _ => rng.normal())))
+  strata = filling(List.filled(if has_strata { 4 } else { 0 }, 4))
+  plain_tiers = [first, Tier { measurements: ["last"], keep: 0.5 }]
+  plain = freeze(with_strata(roster_of(parts), strata), [5, 11], plain_tiers, seed, 40)
+
+  tiers = [first, Tier { measurements: ["total", "last"], keep: 0.5 }]
+  comparing = Comparing { draws: 3 }
+  var order = List.filled_by(16, unit => unit)
+  rng.shuffle(edit order)
+  for unit in order {
+    whole[unit] = F64.nan()
+    if whole.count(value => not value.is_nan()) < count + 2 { break }
+
+    roster = with_strata(roster_of(parts + [("total", whole)]), strata)
+    design = freeze(roster, [5, 11], tiers, seed, 40)
+    expect design.set_aside == [redundant("total")]
+    expect design.limits == plain.limits
+    expect design.draw(seed, comparing: comparing) == plain.draw(seed, comparing: comparing)
+  }
 }
