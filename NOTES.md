@@ -1,7 +1,7 @@
 # Notes
 
 ## Open questions
-- Is a copy or a total still redundant when its blanks don't match those of the measurements it comes from? I took it that it's judged as if the means had been typed, since the ticket says that a blank counts as the mean. So sales in cents, blank for one store whose dollars are known, differ from the dollars at that store, and are used and not named. Judging by the known values alone would set them aside, but it would also set aside any second measurement that only two units have. README.md says to leave such a copy out.
+None.
 
 ## Rules that must always hold
 1. Every unit is in one group, and every group has exactly the size that I asked for.
@@ -20,6 +20,7 @@
 14. Every blank is listed, exactly once, and nothing else is.
 15. A roster with no blanks gives the same thresholds, assignment, comparison draws and warnings as it did before there were blanks.
 16. Each of README.md's examples can be released from a new project, with no proofs of its own.
+17. A copy or a total stays redundant when some of its own values are blank, so long as enough are known, and my trial is the same as if I had left it out.
 
 ## Other rules
 - The user's random numbers are two 64-bit seeds, one for the pilot and one for the real draw, so that both can be published and the draw replayed. The package has no randomness of its own.
@@ -41,7 +42,7 @@
 - No tiers at all gives plain randomization. A `keep` of 1 gives an infinite threshold, and a tier whose measurements were all set aside passes every draw. If its `keep` is below 1, it still gets `idle_tier`.
 - A pilot is refused unless about 10 of its draws should pass every tier. The refusal says how many are needed.
 - A threshold is the distance of the last pilot draw that's kept, with 1e-9 added to its square root so that rounding can't split a tie.
-- A measurement is constant if its known values are all within 32 steps of a float of each other, which is about 14 digits. So one that only one unit has is constant. Whether it's redundant is judged with each blank counted as the mean.
+- A measurement is constant if its known values are all within 32 steps of a float of each other, which is about 14 digits. So one that only one unit has is constant.
 - Earlier measurements are those that the tiers list first and use. One that was set aside explains nothing, so a call's length is still used after its start and its end.
 - The pilot, the real draw and the comparison draws use separate random numbers, even if they're given one seed.
 - Comparison draws may repeat each other or the real assignment. They say which group each unit gets, so two that only swap equal groups are different draws of one split.

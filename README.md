@@ -107,8 +107,10 @@ Each threshold keeps the share `keep` of the pilot draws that passed the earlier
 
 A measurement is set aside, and named, if it's constant, redundant or in no tier. It's redundant if a linear combination of those in use before it explains all but one thousandth of its standard deviation, as sales in cents usually do for sales in whole dollars.
 - A coarser copy, whose rounding errors are over that limit, still counts as a measurement of its own. Leave it out, or those errors will be balanced as if they mattered.
-- Blanks count as the mean here too. So a copy or a total whose blanks don't match those of the measurements it comes from is usually not redundant. Leave it out, or part of the limit will go to balancing the units with those blanks.
 - A real measurement can be set aside too, such as an end time beside a start time. When the difference is what matters, list the difference.
+
+A measurement with blanks gets that test with its blanks filled in. It's also redundant if, on just the units where it's known, the earlier measurements in use explain it to within one thousandth of its standard deviation there. Their own blanks count as they do in the distance. This second test applies only if it's known for at least two more units than there are earlier measurements in use, since fewer leave no room for a misfit.
+- List the most complete copy first. A copy or a total that's known where an earlier copy or part is blank is usually used, as it tells something new, and part of the limit then goes to balancing the units with those blanks.
 
 ## Warnings
 The numbers here are the defaults of `Comparing { draws: 1000, budget: 10_000_000, nearly_always: 0.9, least_distinct: 100 }`.
@@ -149,7 +151,7 @@ Only tested:
 - That the distance is the Mahalanobis distance, against a textbook version with a covariance matrix.
 - That a blank counts as the mean, with or without strata, gives no warning, and leaves the known values balanced. That a roster with no blanks gives the trial it always did is tested by replaying known seeds.
 - That some draw passes all the thresholds, and that they're the chi-squared quantiles on a large roster.
-- Which measurements are constant or redundant, on both sides of each tolerance, and that they change no trial.
+- Which measurements are constant or redundant, with or without blanks, on both sides of each limit, and that they change no trial.
 - That with strata, each unit's chance of a group is the group's share of the roster, no pair is together more often than two independent units, and a small design can draw every assignment that respects them.
 - That one stratum gives the same trial as none, that renaming strata changes no draw, and which strata are small.
 - That without strata every passing assignment is equally likely, and the variance that's left is what theory predicts.

@@ -12,9 +12,17 @@ const redundancy_tolerance = 1e-3
 // rounding. That's enough for totals of a hundred percentages each.
 const rounding = 16.0 * F64.epsilon()
 
-// Each direction has an item for each unit, a mean of 0 and a length of 1, and is at right angles
-// to the others.
-pub type Basis { directions: List<List<F64>> = [] }
+// On some of the units, a measurement that's in use can follow from the others. If no more than
+// this share of its standard deviation is left, that's rounding, and mustn't explain anything.
+const rounding_share = 1e-10
+
+// Both lists have an item for each measurement in use, with a number for each unit.
+pub type Basis {
+  // The scaled values, with their blanks filled in.
+  columns: List<List<F64>> = [],
+  // Each has a mean of 0 and a length of 1, and is at right angles to the others.
+  directions: List<List<F64>> = [],
+}
 
 // Scores have a mean of 0 and a sample variance of 1, and are uncorrelated with all earlier ones.
 pub type Added = scores(List<F64>) | constant | redundant
@@ -28,29 +36,65 @@ pub fn Basis.add(edit self, values: [F64]) -> Added {
   claim if result is :scores(scores) { scores.size == values.size }
   claim if result is not :scores(_) { identical(self, old self) }
 
-  var rest = scaled_below_one(values)
-  if span(known(rest)) <= rounding { return :constant }
+  var column = scaled_below_one(values)
+  if span(known(column)) <= rounding { return :constant }
 
-  // Blanks are filled last, since a mean that was rounded at the size of the values could overflow,
-  // or miss by enough to make a copy look like a new measurement.
-  center(edit rest)
-  fill_blanks(edit rest)
+  // Blanks are filled last, since a mean that was rounded at the size of the values could miss by
+  // enough to make a copy look like a new measurement.
+  var centered = copy column
+  center(edit centered)
+  fill_blanks(edit centered)
+  direction = new_direction(centered, @directions, redundancy_tolerance) else return :redundant
+  if @explains_where_known(column) { return :redundant }
+
+  scale = F64(values.size - 1).sqrt()
+  scores = direction.map(value => value * scale)
+  fill_blanks(edit column)
+  @columns.push(column)
+  @directions.push(direction)
+  :scores(scores)
+}
+
+// Whether scaled values have blanks, and the measurements in use explain the rest of them.
+fn Basis.explains_where_known(self, values: [F64]) -> Bool {
+  units = List.filled_by(values.size, unit => unit).filter(unit => not values[unit].is_nan())
+
+  // The mean and each measurement can fit one unit exactly, so it takes one more to show a misfit.
+  if units.size == values.size or units.size < @columns.size + 2 { return false }
+
+  // This starts again from the columns, since an outlier elsewhere can round away all that the
+  // directions say about these units.
+  var directions = List<List<F64>>()
+  for column in @columns {
+    var part = scaled_below_one(units.map(unit => column[unit]))
+    if span(part) <= rounding { continue }
+
+    center(edit part)
+    if new_direction(part, directions, rounding_share) is some(new) { directions.push(new) }
+  }
+
+  var centered = known(values)
+  center(edit centered)
+  new_direction(centered, directions, redundancy_tolerance) is none
+}
+
+// Returns the direction of what `directions` don't explain in some centered values, or none if
+// that's at most the share `tolerance` of their standard deviation.
+fn new_direction(take rest: List<F64>, directions: [List<F64>], tolerance: F64) -> List<F64>? {
+  claim if result is some(direction) { direction.size == (old rest).size }
+
   spread = length(rest)
 
   // The second pass removes what the first one's rounding left behind.
   for _ in 0..2 {
-    for direction in @directions { remove_direction(edit rest, direction) }
+    for direction in directions { remove_direction(edit rest, direction) }
     center(edit rest)
   }
 
   left = length(rest)
-  if left <= redundancy_tolerance * spread { return :redundant }
+  if left <= tolerance * spread { return none }
 
-  direction = rest.map(value => value / left)
-  scale = F64(values.size - 1).sqrt()
-  scores = direction.map(value => value * scale)
-  @directions.push(direction)
-  :scores(scores)
+  rest.map(value => value / left)
 }
 
 // Scaling by a power of two is exact, and keeps the squares from overflowing or vanishing.

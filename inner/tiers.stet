@@ -10,7 +10,7 @@ import ./roster { Roster, are_unique, first_repeat }
 pub data Tier { measurements: List<Text>, keep: F64 }
 
 // A redundant measurement is a linear combination of those in use before it, in any tier, to within
-// a thousandth of its standard deviation.
+// a thousandth of its standard deviation, either with its blanks filled in or where it's known.
 pub type Reason = constant | redundant | in_no_tier
 
 pub data SetAside { measurement: Text, reason: Reason }

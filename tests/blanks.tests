@@ -119,15 +119,6 @@ test "with blanks, a constant and a copy are still named, and change nothing" {
   expect unwarned_trial(design) == unwarned_trial(design_on_sales([("sales", sales)]))
 }
 
-// This is the open question in NOTES.md.
-test "a copy with blanks of its own is used, as it would be with the mean typed" {
-  sales = List.filled_by(48, n => F64(100 + n * n))
-  tiers = [tier(["sales", "copy"], 0.1)]
-  blanked = freeze(roster_of([("sales", sales), ("copy", sales_with(blank))]), [24, 24], tiers, 1)
-  typed = freeze(roster_of([("sales", sales), ("copy", sales_with(874.0))]), [24, 24], tiers, 1)
-  expect blanked.set_aside.is_empty() and blanked.limits == typed.limits
-}
-
 fn listed(design: Design) -> List<Text> { design.blanks.map(each => "{each}") }
 
 test "a blank is listed by unit and measurement" {
