@@ -67,6 +67,24 @@ test "with strata, a blank still counts as the whole roster's mean" {
     == [[7, 7], [5, 5], [4, 4], [3, 3], [3, 3], [2, 2]]
 }
 
+// The last `count` stores get `unknown`, and the strata are runs of `size` stores.
+fn design_ending_in(unknown: F64, count: Size, size: Size) -> Design {
+  sales = List.filled_by(48, n => if n >= 48 - count { unknown } else { F64(100 + n * n) })
+  design_on_sales([("sales", sales)], filling(List.filled(48 / size, size)))
+}
+
+test "a blank counts as its stratum's mean, or the roster's if its stratum has no known value" {
+  (count, size, mean) = each((1, 2, 2216.0), (2, 2, 782.5), (1, 4, 6377.0 / 3.0))
+  blanked = design_ending_in(blank, count, size)
+  typed = design_ending_in(mean, count, size)
+  expect blanked.limits[0].threshold.is_near(typed.limits[0].threshold, 1e-9)
+  expect blanked.blanks.map(each => each.unit) == List.filled_by(count, at => "u{48 - count + at}")
+
+  found = unwarned_trial(blanked)
+  expected = unwarned_trial(typed)
+  expect found.groups == expected.groups and found.comparison == expected.comparison
+}
+
 test "a blank in a measurement that's in no tier doesn't change the trial" {
   design = design_on_sales([("sales", sales_with(blank)), ("area", areas())])
   expect design.set_aside == [SetAside { measurement: "area", reason: :in_no_tier }]
