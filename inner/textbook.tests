@@ -3,10 +3,11 @@
 
 import ./roster { Roster }
 
-// Uses the roster's first `width` measurements. A blank counts as the mean of the known values.
+// Uses the roster's first `width` measurements. A blank counts as the mean of the known values in
+// its stratum, or in the whole roster if its stratum has none.
 pub fn distance(roster: Roster, width: Size, groups: [Size], sizes: [Int]) -> F64 {
   rows = roster.units.map(unit => List.filled_by(width, at => {
-    if unit.values[at].is_nan() { mean_of_known(roster, at) } else { unit.values[at] }
+    if unit.values[at].is_nan() { mean_of_known(roster, at, unit.stratum) } else { unit.values[at] }
   }))
 
   overall = means(rows, width)
@@ -29,9 +30,11 @@ pub fn distance(roster: Roster, width: Size, groups: [Size], sizes: [Int]) -> F6
   total
 }
 
-fn mean_of_known(roster: Roster, at: Int) -> F64 {
-  known = roster.units.map(unit => unit.values[at]).filter(value => not value.is_nan())
-  known.sum() / F64(known.size)
+fn mean_of_known(roster: Roster, at: Int, stratum: Str) -> F64 {
+  known = roster.units.filter(unit => not unit.values[at].is_nan())
+  near = known.filter(unit => unit.stratum == stratum)
+  units = if near.is_empty() { known } else { near }
+  units.sum(unit => unit.values[at]) / F64(units.size)
 }
 
 fn means(rows: [List<F64>], width: Size) -> List<F64> {

@@ -113,8 +113,15 @@ fn patchy_stores(seed: u64) -> Roster {
   roster
 }
 
-test "with blanks anywhere, each tier's distance is the textbook's" (seed: u64) {
-  roster = patchy_stores(seed)
+type StratumCount = Int where 0 <= it <= 8
+
+test "with blanks anywhere and any strata, each tier's distance is the textbook's" (
+  strata: StratumCount,
+  seed: u64,
+) {
+  var rng = random.stream(seed, 1)
+  names = List.filled_by(if strata == 0 { 0 } else { 12 }, _ => "s{rng.below(strata)}")
+  roster = with_strata(patchy_stores(seed), names)
   tiers = [tier(["sales"], 0.5), tier(["area", "staff"], 0.5)]
   design = freeze(roster, [5, 3, 4], tiers, seed, pilot_draws: 40)
   groups = design.candidate(seed, 0)
@@ -122,6 +129,20 @@ test "with blanks anywhere, each tier's distance is the textbook's" (seed: u64) 
   whole = textbook.distance(roster, 3, groups, [5, 3, 4])
   expect design.limits[0].distance(groups, [5, 3, 4]).is_near(first, 1e-9)
   expect design.limits[1].distance(groups, [5, 3, 4]).is_near(whole - first, 1e-9)
+}
+
+test "in matched pairs, the others are never tilted to make up for one with a blank" (seed: u64) {
+  roster = with_strata(patchy_stores(seed), filling([2; 6]))
+  design = freeze(roster, [6, 6], [tier(["sales"], 0.5)], seed, pilot_draws: 40)
+  groups = design.candidate(seed, 0)
+  distance = design.limits[0].distance(groups, [6, 6])
+  for at, unit in roster.units {
+    if not unit.values[0].is_nan() { continue }
+
+    var swapped = copy groups
+    swapped.swap(at, at ^ 1)
+    expect design.limits[0].distance(swapped, [6, 6]).is_near(distance, 1e-9)
+  }
 }
 
 test "with blanks, a constant and a copy are still named, and change nothing" {
