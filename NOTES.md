@@ -31,7 +31,7 @@ None.
 - A loose tier before a strict one gets no warning, though it can leave the strict one little to balance. README.md says to put the strictest first.
 - There have to be two or more groups, of at least one unit each, whose sizes add up to the roster.
 - Ids and measurement names have to be unique, compared exactly. An infinite value is refused, even in a measurement that's in no tier, and so is a unit with the wrong number of values.
-- A value that's "not a number" is a blank. In a tier's distance it counts as the mean of that measurement's known values, over the whole roster, whatever the strata. A unit with blanks is assigned like any other, even if all its values are blank.
+- A value that's "not a number" is a blank. In a tier's distance it counts as the mean of that measurement's known values in its unit's stratum, or over the whole roster if the stratum has none. A unit with blanks is assigned like any other, even if all its values are blank.
 - The design lists the blanks by unit id and measurement, in the roster's order of units and then of measurements. That includes a measurement that's set aside or in no tier. A blank isn't a warning.
 - A measurement that's blank for every unit is refused, even if it's in no tier, naming the first in the roster's order. A roster with no units is refused for its group sizes instead.
 - A stratum is a name, compared exactly, and an empty one counts as none. If only some units have one, the design is refused, naming the first without. No strata are refused for their sizes.

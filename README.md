@@ -83,7 +83,7 @@ fn main() {
 }
 ```
 
-In a tier's distance, a blank counts as the mean of that measurement's known values, over the whole roster, whatever the strata. A unit with blanks is assigned like any other, even if all its values are blank.
+In a tier's distance, a blank counts as the mean of that measurement's known values in its unit's stratum, so in a matched pair it counts as the partner's value. With no strata, or if its stratum has no known value, it counts as their mean over the whole roster. A unit with blanks is assigned like any other, even if all its values are blank.
 
 `design.blanks` lists every blank by its `unit`'s id and its `measurement`, even one that's in no tier. It's in the roster's order of units, and within a unit in its order of measurements. A blank isn't a warning, so read the list before you draw, and freeze again if you fill any in. It also shows a NaN that you didn't mean, such as one from 0 divided by 0.
 
@@ -149,7 +149,7 @@ The compiler keeps the thresholds frozen: callers can only read them, and `draw`
 Only tested:
 - That a program which adds this package can be released. test/release.sh tries each example here, and each of the calls, from a new project.
 - That the distance is the Mahalanobis distance, against a textbook version with a covariance matrix.
-- That a blank counts as the mean, with or without strata, gives no warning, and leaves the known values balanced. That a roster with no blanks gives the trial it always did is tested by replaying known seeds.
+- That a blank counts as its stratum's mean or the roster's, gives no warning, and leaves the known values balanced. That a roster with no blanks gives the trial it always did is tested by replaying known seeds.
 - That some draw passes all the thresholds, and that they're the chi-squared quantiles on a large roster.
 - Which measurements are constant or redundant, with or without blanks, on both sides of each limit, and that they change no trial.
 - That with strata, each unit's chance of a group is the group's share of the roster, no pair is together more often than two independent units, and a small design can draw every assignment that respects them.

@@ -3,6 +3,7 @@
 // errors, and it finds the constant and redundant measurements along the way.
 
 import math
+import ./strata { Stratum }
 
 // A measurement is redundant if earlier ones explain all but this share of its standard deviation.
 // What's left would be balanced as if it mattered, though in a rounded copy it's only the rounding.
@@ -30,9 +31,9 @@ pub type Added = scores(List<F64>) | constant | redundant
 pub fn Basis.new() -> Basis { Basis {} }
 
 // Takes one measurement's value for each unit, and returns what's new in it. If nothing is, the
-// basis stays as it was. A NaN is a blank, which counts as the mean of the known values. There has
-// to be at least one of those, and they have to be finite.
-pub fn Basis.add(edit self, values: [F64]) -> Added {
+// basis stays as it was. A NaN is a blank. There has to be at least one known value, and they have
+// to be finite.
+pub fn Basis.add(edit self, values: [F64], strata: [Stratum] = []) -> Added {
   claim if result is :scores(scores) { scores.size == values.size }
   claim if result is not :scores(_) { identical(self, old self) }
 
@@ -43,13 +44,13 @@ pub fn Basis.add(edit self, values: [F64]) -> Added {
   // enough to make a copy look like a new measurement.
   var centered = copy column
   center(edit centered)
-  fill_blanks(edit centered)
+  fill_blanks(edit centered, strata)
   direction = new_direction(centered, @directions, redundancy_tolerance) else return :redundant
   if @explains_where_known(column) { return :redundant }
 
   scale = F64(values.size - 1).sqrt()
   scores = direction.map(value => value * scale)
-  fill_blanks(edit column)
+  fill_blanks(edit column, strata)
   @columns.push(column)
   @directions.push(direction)
   :scores(scores)
@@ -78,12 +79,14 @@ fn Basis.explains_where_known(self, values: [F64]) -> Bool {
   new_direction(centered, directions, redundancy_tolerance) is none
 }
 
-// Returns the direction of what `directions` don't explain in some centered values, or none if
-// that's at most the share `tolerance` of their standard deviation.
+// Returns the direction of what `directions` don't explain in some roughly centered values, or
+// none if that's at most the share `tolerance` of their standard deviation.
 fn new_direction(take rest: List<F64>, directions: [List<F64>], tolerance: F64) -> List<F64>? {
   claim if result is some(direction) { direction.size == (old rest).size }
 
-  spread = length(rest)
+  // Blanks that were filled in from their strata have moved the mean.
+  mean = known_mean(rest)
+  spread = length(rest.map(value => value - mean))
 
   // The second pass removes what the first one's rounding left behind.
   for _ in 0..2 {
@@ -128,8 +131,17 @@ fn center(edit values: [F64]) {
   for edit value in values { value -= mean }
 }
 
-fn fill_blanks(edit values: [F64]) {
+// A blank gets the mean of its stratum's known values, or of all of them if its stratum has none.
+fn fill_blanks(edit values: [F64], strata: [Stratum]) {
   mean = known_mean(values)
+  for stratum in strata {
+    blanks = stratum.units.filter(unit => values[unit].is_nan())
+    if 0 < blanks.size < stratum.units.size {
+      stratum_mean = known_mean(stratum.units.map(unit => values[unit]))
+      for unit in blanks { values[unit] = stratum_mean }
+    }
+  }
+
   for edit value in values {
     if value.is_nan() { value = mean }
   }

@@ -200,3 +200,14 @@ test "on the known units, even a small difference between earlier measurements e
   expect basis.add(List.filled_by(6, at => starts[at] + lengths[at])) is :scores(_)
   expect basis.add(lengths[..5] + [blank]) == :redundant
 }
+
+test "the thousandth is of the standard deviation once the strata have filled the blanks" {
+  new_share = each(0.99e-3, 1.01e-3)
+  strata = [Stratum { name: "a", units: [0, 1, 2, 3] }, Stratum { name: "b", units: [4] }]
+
+  // The filled values are 0, 0, 0, 0 and 5, whose squares about their mean add up to 20.
+  misfit = new_share * F64(10).sqrt()
+  var basis = Basis()
+  _ = basis.add([misfit, -misfit, 0.0, 0.0, 5.0], strata)
+  expect (basis.add([0.0, blank, blank, blank, 5.0], strata) == :redundant) == (new_share < 1e-3)
+}

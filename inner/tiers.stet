@@ -4,6 +4,7 @@ import ./basis { Basis }
 import ./metric { Metric }
 import ./problem { Problem }
 import ./roster { Roster, are_unique, first_repeat }
+import ./strata as stratifying
 
 // A balance limit. Of the draws that pass the earlier tiers, this one keeps the share `keep` that's
 // best balanced on its measurements. So 0.1 keeps a tenth, and 1 keeps them all.
@@ -85,6 +86,7 @@ pub fn measure(roster: Roster, tiers: [Tier]) -> Measured fails Problem {
 
   check(tiers)
 
+  strata = stratifying.of(roster)
   var basis = Basis(), metrics = List<Metric>(), set_aside = List<SetAside>()
   for index, tier in tiers {
     invariant every earlier in 0..index {
@@ -106,7 +108,7 @@ pub fn measure(roster: Roster, tiers: [Tier]) -> Measured fails Problem {
       invariant every name in used { tier.measurements.has(name) }
 
       at = roster.measurements.find(measurement) else fail :unknown_measurement(measurement)
-      match basis.add(roster.units.map(unit => unit.values[at])) {
+      match basis.add(roster.units.map(unit => unit.values[at]), strata) {
         :scores(scores) => {
           used.push(measurement)
           columns.push(scores)

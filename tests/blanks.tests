@@ -55,16 +55,25 @@ test "blanks give the trial that typing the mean would, and no warning" {
   expect unwarned_trial(blanked) == unwarned_trial(typed)
 }
 
-test "with strata, a blank still counts as the whole roster's mean" {
+test "with strata, blanks give the trial that typing their stratum's mean would" {
+  // The first region's other 12 stores have sales of 1903 in all.
   regions = filling([14, 10, 8, 6, 6, 4])
   blanked = design_on_sales([("sales", sales_with(blank))], regions)
-  typed = design_on_sales([("sales", sales_with(874.0))], regions)
-  expect blanked.limits[0].threshold == typed.limits[0].threshold
+  typed = design_on_sales([("sales", sales_with(1903.0 / 12.0))], regions)
+  expect blanked.limits[0].threshold.is_near(typed.limits[0].threshold, 1e-15)
 
   trial = unwarned_trial(blanked)
-  expect trial == unwarned_trial(typed)
+  expected = unwarned_trial(typed)
+  expect trial.distances[0].is_near(expected.distances[0], 1e-15)
+  expect Trial { ..trial, distances: expected.distances } == expected
   expect trial.strata.map(stratum => stratum.counts)
     == [[7, 7], [5, 5], [4, 4], [3, 3], [3, 3], [2, 2]]
+}
+
+test "with blanks, one stratum still gives the same trial as none" {
+  columns = [("sales", sales_with(blank))]
+  trial = unwarned_trial(design_on_sales(columns, filling([48])))
+  expect Trial { ..trial, strata: [] } == unwarned_trial(design_on_sales(columns))
 }
 
 // The last `count` stores get `unknown`, and the strata are runs of `size` stores.
