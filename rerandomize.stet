@@ -192,6 +192,16 @@ pub fn Design.compare(self, seed: u64, comparing: Comparing = Comparing {}) -> C
     }
   }
 
+  // The last tier to use any is warned of when the measurements are one fewer than the units.
+  claim every tier, limit in @limits {
+    result.warnings.has(:crowded_tier(tier))
+      == (@limits.sum(each => each.measurements.size) == @ids.size - 1
+        and limit.measurements.size > 0
+        and (every later in tier + 1..@limits.size { @limits[later].measurements.size == 0 })
+        and limit.threshold.is_finite()
+        and not result.warnings.has(:idle_tier(tier)))
+  }
+
   claim every tier, limit in @limits { result.warnings.has(:idle_tier(tier)) == limit.is_idle() }
   claim result.together.is_empty() or not result.warnings.is_empty()
   claim result.draws.size == comparing.draws or not result.warnings.is_empty()

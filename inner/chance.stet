@@ -20,6 +20,7 @@ pub type Warning =
   | few_assignments(distinct: Int)
   | too_few_comparisons(found: Int)
   | idle_tier(Int)
+  | crowded_tier(Int)
 
 pub Warning is Shown {
   fn text(self) -> Text {
@@ -35,6 +36,8 @@ pub Warning is Shown {
       :too_few_comparisons(found) =>
         "too few comparison draws ({found}) to judge how much chance is left"
       :idle_tier(tier) => "tier {tier} rejected no pilot draw, so it does little or nothing"
+      :crowded_tier(tier) =>
+        "tier {tier} can undo earlier tiers, since there are too many measurements for the roster"
     }
   }
 }

@@ -1,6 +1,7 @@
 // Designs with as many measurements as their rosters have room for, as a caller sees them.
 
-import rerandomize { Design, Roster, Tier, Unit, freeze }
+import random
+import rerandomize { Comparing, Design, Roster, Tier, Unit, Warning, freeze }
 
 // Twenty stores have sales and `count` more measurements.
 fn stores_with(count: Size) -> Roster {
@@ -50,4 +51,43 @@ test "with all the measurements in one tier, it's only warned of as idle" {
   roster = stores_with(18)
   design = freeze(roster, [10, 10], [Tier { measurements: roster.measurements, keep: 0.1 }], 1)
   expect design.compare(2).warnings == [:idle_tier(0)]
+}
+
+type UnitCount = Int where 4 <= it <= 8
+
+test "a tier is warned of just when its distance can only fall as the earlier ones' rise" (
+  count: UnitCount,
+  has_three_groups: Bool,
+  seed: u64,
+) {
+  // Some measurements are constant, and there may be too few or too many for the roster.
+  var rng = random.new(seed), tiers = List<Tier>()
+  scales = List.filled_by(count - 2 + rng.below(5), _ => F64(rng.below(6)))
+  measurements = List.filled_by(scales.size, at => "m{at}")
+  for name in measurements {
+    if tiers.is_empty() or rng.below(3) == 0 {
+      tiers.push(Tier { measurements: [], keep: if rng.below(4) == 0 { 1.0 } else { 0.8 } })
+    }
+
+    tiers[tiers.size - 1].measurements.push(name)
+  }
+
+  units =
+    List.filled_by(count, n => Unit { id: "u{n}", values: scales.map(it => it * rng.normal()) })
+  sizes: List<Int> = if has_three_groups { [1, 2, count - 3] } else { [2, count - 2] }
+  design = freeze(Roster { measurements, units }, sizes, tiers, seed, pilot_draws: 100)
+  totals = List.filled_by(20, number => {
+    design.limits.sum(limit => limit.distance(design.candidate(seed, number), sizes))
+  })
+
+  warnings = design.compare(seed, Comparing { draws: 0 }).warnings
+  var expected = List<Warning>()
+  if totals.all(total => total.is_near(totals[0], 1e-9))
+      and design.limits.find_last_where(limit => not limit.measurements.is_empty()) is some(last)
+      and tiers[last].keep < 1.0
+      and not warnings.has(:idle_tier(last)) {
+    expected.push(:crowded_tier(last))
+  }
+
+  expect warnings.filter(warning => warning is :crowded_tier(_)) == expected
 }
