@@ -16,9 +16,9 @@ None.
 10. A measurement that earlier ones explain to within one thousandth of its standard deviation is named, and my trial is the same as if I had left it out.
 11. In every draw, each stratum has its share of each group, rounded down or up. Its share is its size times the group's, divided by the roster's. That goes for pilot, real, comparison and replayed draws, and the design accepts no assignment that breaks it.
 12. Before the limits apply, every unit's chance of a group is that group's size divided by the roster's, whatever its stratum.
-13. With no strata, or one for the whole roster, my seeds give the same thresholds, assignment, comparison draws and warnings as they did before there were strata.
+13. With no strata, or one for the whole roster, my seeds give the same thresholds, assignment, comparison draws and warnings as they did before there were strata, apart from `crowded_tier`.
 14. Every blank is listed, exactly once, and nothing else is.
-15. A roster with no blanks gives the same thresholds, assignment, comparison draws and warnings as it did before there were blanks.
+15. A roster with no blanks gives the same thresholds, assignment, comparison draws, pairs and warnings as it did before there were blanks, apart from `crowded_tier`.
 16. Each of README.md's examples can be released from a new project, with no proofs of its own.
 17. A copy or a total stays redundant when some of its own values are blank, so long as enough are known, and my trial is the same as if I had left it out.
 
@@ -50,4 +50,4 @@ None.
 - A pair or a unit is reported only if, with no limits, luck would take any of them that far at most 1% of the time. With two or more strata, every pair gets the same allowance, which is for two units that choose their groups independently. Strata put no pair together more often than that.
 - Comparison draws are too few to judge if there are under twice `least_distinct`, or if even a pair that was never apart, or a unit that always or never got a group, wouldn't be reported. Groups of one size count together for never.
 - `nearly_always` has to be above 0.5 and at most 1.
-- A program that lists every refusal, or every field of a record, may need an edit when one is added.
+- A program that lists every refusal or warning, or every field of a record, may need an edit when one is added.

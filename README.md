@@ -123,6 +123,7 @@ The numbers here are the defaults of `Comparing { draws: 1000, budget: 10_000_00
 | `few_assignments` | They keep repeating fewer than 100 different splits, and the warning says how many. Draws that put the same units together are one split, so swaps of equal groups count as one |
 | `too_few_comparisons` | Their budget ran out, or there are too few to judge the four above |
 | `idle_tier` | A tier with a `keep` below 1 rejected no pilot draw |
+| `crowded_tier` | The measurements in use, in all tiers, number one fewer than the units. The last tier that uses any then keeps the draws that are worst on the earlier ones, so list fewer. It's named, unless it keeps 1 or is idle |
 
 Pairs and units aren't reported if the group sizes, strata and luck explain them, as for most pairs when the sizes are 95 and 5. That can hide a real one, and with no warning: with those sizes a pair is reported only from 94.8% of 1000 comparison draws, and 200 draws can miss one at 98%. So ask for more draws if one group is much the largest.
 
@@ -136,7 +137,7 @@ Proved, for every call that returns:
 - **Blanks.** `design.blanks` has every blank exactly once, in the roster's order, and nothing else. What a blank counts as is only tested.
 - **Comparison draws.** They're the first that pass the same thresholds, in order and with none skipped, from the seed's comparison stream. There are as many as were asked for, unless their budget ran out.
 - **Pairs.** `together` has every pair that shares a group in at least a cutoff number of the comparison draws, with its true share, and no other pair. The cutoff, which comes from `nearly_always` and the allowance for luck, is only tested.
-- **Warnings.** Unless you get `too_few_comparisons`, a pair that was never apart in the comparison draws is reported, and so is a unit that never changed groups. If there's no warning, every unit got a group of each size in some comparison draw. An `:assigned` trial has no warning and no reported pair. It has all the comparison draws that were asked for, and they hold at least `least_distinct` different splits.
+- **Warnings.** Unless you get `too_few_comparisons`, a pair that was never apart in the comparison draws is reported, and so is a unit that never changed groups. If there's no warning, every unit got a group of each size in some comparison draw. `crowded_tier` is given exactly when its row above says. An `:assigned` trial has no warning and no reported pair. It has all the comparison draws that were asked for, and they hold at least `least_distinct` different splits.
 - **Refusals.** `freeze` refuses every roster, list of sizes or list of tiers that breaks the rules in NOTES.md, and refuses others only with `pilot_too_small`. Which pilots it refuses as too small is only tested. `limit.distance` fails exactly when it isn't given an assignment with the design's sizes.
 
 These proofs share three gaps:

@@ -192,14 +192,8 @@ pub fn Design.compare(self, seed: u64, comparing: Comparing = Comparing {}) -> C
     }
   }
 
-  // The last tier to use any is warned of when the measurements are one fewer than the units.
-  claim every tier, limit in @limits {
-    result.warnings.has(:crowded_tier(tier))
-      == (@limits.sum(each => each.measurements.size) == @ids.size - 1
-        and limit.measurements.size > 0
-        and (every later in tier + 1..@limits.size { @limits[later].measurements.size == 0 })
-        and limit.threshold.is_finite()
-        and not result.warnings.has(:idle_tier(tier)))
+  claim every tier in 0..@limits.size {
+    result.warnings.has(:crowded_tier(tier)) == limits.is_crowded(@limits, @ids.size, tier)
   }
 
   claim every tier, limit in @limits { result.warnings.has(:idle_tier(tier)) == limit.is_idle() }
@@ -211,19 +205,7 @@ pub fn Design.compare(self, seed: u64, comparing: Comparing = Comparing {}) -> C
   strata = @dealer.strata.size
   together = chance.joined_pairs(draws, @ids, @sizes(), comparing.nearly_always, strata)
 
-  var warnings = List<Warning>()
-  for tier, limit in @limits {
-    invariant every warning in warnings {
-      warning is :idle_tier(idle) and 0 <= idle < tier and @limits[idle].is_idle()
-    }
-
-    invariant every idle in 0..tier {
-      if @limits[idle].is_idle() { warnings.has(:idle_tier(idle)) }
-    }
-
-    if limit.is_idle() { warnings.push(:idle_tier(tier)) }
-  }
-
+  var warnings = @tier_warnings()
   can_judge = chance.can_judge(
     draws.size,
     @sizes(),
@@ -267,6 +249,30 @@ pub fn Design.compare(self, seed: u64, comparing: Comparing = Comparing {}) -> C
   }
 
   Comparison { draws, tried, together, warnings }
+}
+
+fn Design.tier_warnings(self) -> List<Warning> {
+  claim every warning in result { warning is :idle_tier(_) | :crowded_tier(_) }
+  claim every tier, limit in @limits {
+    result.has(:idle_tier(tier)) == limit.is_idle()
+      and result.has(:crowded_tier(tier)) == limits.is_crowded(@limits, @ids.size, tier)
+  }
+
+  var warnings = List<Warning>()
+  for tier, limit in @limits {
+    invariant every warning in warnings {
+      warning is :idle_tier(idle) and 0 <= idle < tier and @limits[idle].is_idle()
+    }
+
+    invariant every idle in 0..tier {
+      if @limits[idle].is_idle() { warnings.has(:idle_tier(idle)) }
+    }
+
+    if limit.is_idle() { warnings.push(:idle_tier(tier)) }
+  }
+
+  if limits.crowded_tier(@limits, @ids.size) is some(tier) { warnings.push(:crowded_tier(tier)) }
+  warnings
 }
 
 // The assignment that was accepted.

@@ -64,6 +64,31 @@ pub spec fn is_within(limits: [Limit], groups: [Size]) -> Bool {
 // its measurements were all set aside, or are so many that every assignment has the same distance.
 pub fn Limit.is_idle(self) -> Bool { @kept == 1.0 and @threshold.is_finite() }
 
+// Whether the measurements in use are one fewer than the units, and this is the last tier to use
+// any, and it neither keeps 1 nor is idle.
+pub spec fn is_crowded(limits: [Limit], units: Int, tier: Int) -> Bool {
+  opaque
+
+  limits.sum(limit => limit.measurements.size) == units - 1
+    and 0 <= tier < limits.size
+    and limits[tier].measurements.size > 0
+    and (every later in tier + 1..limits.size { limits[later].measurements.size == 0 })
+    and limits[tier].threshold.is_finite()
+    and limits[tier].kept != 1.0
+}
+
+// With one measurement fewer than the units, the tiers' distances have the same total in every
+// draw. So the last tier that uses any, if it rejects draws at all, keeps those that are worst on
+// the earlier ones.
+pub fn crowded_tier(limits: [Limit], units: Size) -> Int? {
+  claim every tier in 0..limits.size { (result == tier) == is_crowded(limits, units, tier) }
+
+  if limits.sum(limit => limit.measurements.size) != units - 1 { return none }
+
+  last = try limits.find_last_where(limit => not limit.measurements.is_empty())
+  if limits[last].threshold.is_finite() and not limits[last].is_idle() { last } else { none }
+}
+
 // The numbers of the pilot draws that pass all of `limits`, out of the seed's first `draws`.
 pub spec fn survivors(dealer: Dealer, limits: [Limit], seed: u64, draws: Size) -> [Size] {
   require every limit in limits { limit.sizes == dealer.sizes }
