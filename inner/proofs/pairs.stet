@@ -9,7 +9,7 @@ spec fn is_word(word: u64, draws: [List<Size>], unit: Int, block: Int, bit: Int)
   }
 }
 
-spec fn group_in(draws: [List<Size>], number: Int, unit: Int) -> u64 {
+pub spec fn group_in(draws: [List<Size>], number: Int, unit: Int) -> u64 {
   if 0 <= number < draws.size and 0 <= unit < draws[number].size {
     u64(draws[number][unit])
   } else {
@@ -46,13 +46,13 @@ proof fn apart_only_grows(a: [u64], b: [u64], some_blocks: Int, blocks: Int, bit
 }
 
 // The number of draws before `end` that put the two units apart.
-spec fn draws_apart(draws: [List<Size>], first: Int, second: Int, end: Int) -> Int {
+pub spec fn draws_apart(draws: [List<Size>], first: Int, second: Int, end: Int) -> Int {
   if end <= 0 { return 0 }
   draws_apart(draws, first, second, end - 1)
     + Int(group_in(draws, end - 1, first) != group_in(draws, end - 1, second))
 }
 
-proof fn apart_or_together(draws: [List<Size>], first: Int, second: Int, end: Int) {
+pub proof fn apart_or_together(draws: [List<Size>], first: Int, second: Int, end: Int) {
   require end >= 0,
     first >= 0,
     second >= 0,
