@@ -3,6 +3,7 @@
 part proofs/chance
 
 import ./pairs { are_draws, times_together }
+import ./panels
 
 // With no limits at all, luck alone raises each kind of alarm at most this often.
 const false_alarm_rate = 0.01
@@ -85,7 +86,8 @@ pub fn joined_pairs(
   }
 
   least = pair_cutoff(draws.size, sizes, nearly_always, strata) else return []
-  pairs.together(draws, ids.size, sizes.size, least).map(tally => Pair {
+  order = panels.quickest_order(draws.size, draws.size - least, sizes, chance_if_independent(sizes))
+  pairs.together(draws, ids.size, sizes.size, least, order).map(tally => Pair {
     first: ids[tally.first],
     second: ids[tally.second],
     share: F64(tally.count) / F64(draws.size),
@@ -347,10 +349,15 @@ pub fn pair_cutoff(
   } else {
     // A pair's chance depends on its strata, but is never more than if its units chose their groups
     // independently, since one stratum's rounding up never makes another's likelier.
-    sizes.sum(size => F64(size) * F64(size)) / F64(sizes.sum()).powi(2)
+    chance_if_independent(sizes)
   }
 
   cutoff(draws, chance, all_pairs, nearly_always)
+}
+
+// The chance that two units share a group, if each chooses its own independently.
+fn chance_if_independent(sizes: [Int]) -> F64 {
+  sizes.sum(size => F64(size) * F64(size)) / F64(sizes.sum()).powi(2)
 }
 
 fn pair_count(units: Int) -> F64 { F64(units) * F64(units - 1) / 2.0 }

@@ -3,6 +3,7 @@
 part proofs/pairs
 
 import masks
+import ./panels { Order, are_together_in }
 
 // Two units, by their places in the roster, and the number of draws that put them together.
 pub data Tally { first: Size, second: Size, count: Size }
@@ -18,53 +19,164 @@ pub spec fn are_draws(draws: [List<Size>], units: Int, group_count: Int) -> Bool
   }
 }
 
-// Returns the pairs that share a group in at least `least` draws, in the roster's order.
-pub fn together(draws: [List<Size>], units: Size, group_count: Size, least: Size) -> List<Tally> {
+// Whether a tally is that of two units which share a group in at least `least` draws.
+pub spec fn is_true(tally: Tally, draws: [List<Size>], units: Int, least: Int) -> Bool {
+  tally.first < tally.second < units
+    and tally.count == times_together(draws, tally.first, tally.second)
+    and tally.count >= least
+}
+
+// Returns the pairs that share a group in at least `least` draws, in the roster's order. With an
+// `order`, it counts only the pairs that get through its panels, which gives the same answer.
+pub fn together(
+  draws: [List<Size>],
+  units: Size,
+  group_count: Size,
+  least: Size,
+  order: Order? = none,
+) -> List<Tally> {
   require group_count >= 2, least <= draws.size
   proved require are_draws(draws, units, group_count)
 
-  claim every tally in result {
-    tally.first < tally.second < units
-      and tally.count == times_together(draws, tally.first, tally.second)
-      and tally.count >= least
-  }
-
+  claim every tally in result { is_true(tally, draws, units, least) }
   claim every first in 0..units { lists_partners(result, draws, least, first, units) }
+
+  rows = rows_of(draws, units, group_count)
+  if order is some(chosen) {
+    try_linked(rows, draws, least, chosen)
+  } else {
+    try_all(rows, draws, least)
+  }
+}
+
+// The units' rows are end to end in `words`, since the search for pairs mostly waits for memory.
+type Rows { units: Size, group_count: Size, bits: Size, blocks: Size, words: List<u64> }
+
+fn rows_of(draws: [List<Size>], units: Size, group_count: Size) -> Rows {
+  proved require are_draws(draws, units, group_count)
+
+  claim are_rows(result, draws) and result.units == units
 
   var bits: Size = 1
   while 1 << bits < group_count { bits += 1 }
   blocks = draws.size.ceil_div(64)
   width = blocks * bits
 
-  // The rows are end to end, since the search for pairs mostly waits for memory.
-  var rows = List<u64>()
-  rows.reserve(units * width)
+  var words = List<u64>()
+  words.reserve(units * width)
   for unit in 0..units {
-    invariant rows.size == unit * width
+    invariant words.size == unit * width
     invariant every done in 0..unit {
-      is_row(rows[done * width..][..width], draws, done, blocks, bits)
+      is_row(words[done * width..][..width], draws, done, blocks, bits)
     }
 
-    rows.extend(row_of(draws, unit, blocks, bits))
+    words.extend(row_of(draws, unit, blocks, bits))
   }
 
+  Rows { units, group_count, bits, blocks, words }
+}
+
+fn try_all(rows: Rows, draws: [List<Size>], least: Size) -> List<Tally> {
+  proved require are_rows(rows, draws) and least <= draws.size
+
+  claim every tally in result { is_true(tally, draws, rows.units, least) }
+  claim every first in 0..rows.units { lists_partners(result, draws, least, first, rows.units) }
+
+  units = rows.units
   var tallies = List<Tally>()
   for first in 0..units {
-    row = rows[first * width..][..width]
     for second in first + 1..units {
       invariant every earlier in 0..first { lists_partners(tallies, draws, least, earlier, units) }
 
       // This unit's partners are listed as far as the search has come.
       invariant lists_partners(tallies, draws, least, first, second)
 
-      other = rows[second * width..][..width]
-      proof rows_count_draws(draws, first, second, row, other, blocks, bits, units, group_count)
-      apart = count_apart(row, other, bits, draws.size - least) else continue
-      tallies.push(Tally { first, second, count: draws.size - apart })
+      if tally_of(rows, draws, first, second, least) is some(tally) { tallies.push(tally) }
     }
   }
 
   tallies
+}
+
+fn try_linked(rows: Rows, draws: [List<Size>], least: Size, order: Order) -> List<Tally> {
+  proved require are_rows(rows, draws) and least <= draws.size
+
+  claim every tally in result { is_true(tally, draws, rows.units, least) }
+  claim every first in 0..rows.units { lists_partners(result, draws, least, first, rows.units) }
+
+  units = rows.units
+  all_panels = panels.of(draws.size, draws.size - least, order)
+
+  // A pair can get through several panels.
+  var found = Set<Tally>()
+  for done, panel in all_panels {
+    invariant every tally in found { is_true(tally, draws, units, least) }
+    invariant every earlier in 0..done {
+      every first in 0..units {
+        has_linked(found, draws, all_panels[earlier], least, first, units)
+      }
+    }
+
+    spec before = found
+    keys = panels.keys(draws, panel, units)
+    next = panels.links(keys)
+    for first in 0..units {
+      invariant every tally in found { is_true(tally, draws, units, least) }
+      invariant every tally in before { found.has(tally) }
+      invariant every earlier in 0..first { has_linked(found, draws, panel, least, earlier, units) }
+
+      var second = next[first]
+      while second < units {
+        invariant every tally in found { is_true(tally, draws, units, least) }
+        invariant every tally in before { found.has(tally) }
+        invariant every earlier in 0..first {
+          has_linked(found, draws, panel, least, earlier, units)
+        }
+
+        // The links skip only units with another key, which the panel doesn't keep with this one.
+        invariant first < second <= units and (second == units or keys[second] == keys[first])
+        invariant has_linked(found, draws, panel, least, first, second)
+        decreases units - second
+
+        if tally_of(rows, draws, first, second, least) is some(tally) { found.add(tally) }
+        second = next[second]
+      }
+    }
+  }
+
+  // Each pair that's wanted gets through some panel.
+  prove every first in 0..units {
+    every second in first + 1..units { has_if_wanted(found, draws, least, first, second) }
+  } by {
+    panels.some_panel_keeps(draws, first, second, all_panels, draws.size - least, order)
+  }
+
+  found.keys().sorted_by(tally => (tally.first, tally.second))
+}
+
+inline fn tally_of(
+  rows: Rows,
+  draws: [List<Size>],
+  first: Size,
+  second: Size,
+  least: Size,
+) -> Tally? {
+  proved require are_rows(rows, draws) and first < second < rows.units and least <= draws.size
+
+  claim match result {
+    some(tally) =>
+      tally.first == first and tally.second == second and is_true(tally, draws, rows.units, least)
+    none => times_together(draws, first, second) < least
+  }
+
+  width = rows.blocks * rows.bits
+  a = rows.words[first * width..][..width]
+  b = rows.words[second * width..][..width]
+  proof rows_count_draws(
+    draws, first, second, a, b, rows.blocks, rows.bits, rows.units, rows.group_count,
+  )
+  apart = try count_apart(a, b, rows.bits, draws.size - least)
+  Tally { first, second, count: draws.size - apart }
 }
 
 // Whether `tallies` pairs `first` with each later unit before `end` that it's with `least` times.

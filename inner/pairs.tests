@@ -22,6 +22,34 @@ test "the counts are those of a plain loop, at every cutoff" {
   }
 }
 
+type GroupCount = Int where 2 <= it <= 40
+type DrawCount = Int where 0 <= it <= 130
+type MostApart = Int where 0 <= it <= 12
+
+test "panels of any order find the pairs of a plain loop, once each and in order" (
+  order: Order,
+  group_count: GroupCount,
+  draw_count: DrawCount,
+  most: MostApart,
+  seed: u64,
+) {
+  var rng = random.new(seed)
+  var draws = List.filled_by(draw_count, _ => List.filled_by(12, _ => Size(rng.below(group_count))))
+
+  // Most units follow an earlier one in all but a few draws, on either side of the cutoff.
+  for unit in 3..12 {
+    leader = rng.below(unit)
+    apart = [0, most, most + 1][rng.below(3)]
+    rng.shuffle(edit draws)
+    for number in 0..draw_count {
+      draws[number][unit] = (draws[number][leader] + Int(number < apart)) % group_count
+    }
+  }
+
+  least = max(draw_count - most, 0)
+  expect together(draws, 12, group_count, least, order) == plain_together(draws, 12, least)
+}
+
 test "groups that differ only in a high bit are different" {
   expect together([[0, 256, 256]], 3, 257, 1) == [Tally { first: 1, second: 2, count: 1 }]
 }

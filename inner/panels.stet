@@ -50,3 +50,65 @@ fn panel_of(start: Size, end: Size, pattern: u8) -> List<Size> {
 
 // Each pattern picks about half of the draws.
 fn picks(pattern: u8, number: Int) -> Bool { (pattern & u8.wrap(number)).count_ones() % 2 == 1 }
+
+// Returns a hash of each unit's groups in a panel's draws.
+pub simd fn keys(draws: [List<Size>], panel: [Size], units: Size) -> List<u64> {
+  proved require every number in panel { number < draws.size and draws[number].size == units }
+
+  claim are_keys(result, draws, panel) and result.size == units
+
+  var hashes = List.filled(units, u64(0))
+  for done, number in panel {
+    invariant are_keys(hashes, draws, panel[..done]) and hashes.size == units
+
+    for unit, group in draws[number] { hashes[unit] = hashes[unit] *% 33 +% u64(group) }
+  }
+
+  hashes
+}
+
+// Returns, for each unit, the next one with the same key, or else the number of units.
+pub fn links(hashes: [u64]) -> List<Size> {
+  claim result.size == hashes.size
+  claim every unit, later in result { is_next(hashes, unit, later) }
+
+  units = hashes.size
+  var next = List.filled(units, Size(units)), firsts = Map<u64, Size>()
+  firsts.reserve(units)
+  for unit, key in reverse hashes {
+    invariant next.size == units and every done in unit..units { is_next(hashes, done, next[done]) }
+
+    // Each key that's been met has the earliest of its units so far.
+    invariant every each, first in firsts { unit <= first < units and hashes[first] == each }
+    invariant every done in unit..units {
+      firsts.get(hashes[done]) is some(first) and first <= done
+    }
+
+    next[unit] = firsts.put(key, unit) else units
+  }
+
+  next
+}
+
+// Returns the order that should find the pairs soonest, or none if counting them all is quicker, as
+// it is on a short roster. `chance` is that of two units sharing a group.
+pub fn quickest_order(draws: Size, most: Size, sizes: [Int], chance: F64) -> Order? {
+  // The times are rough measurements, in nanoseconds for each unit.
+  partners = F64(sizes.sum()) / 2.0
+  count_time = F64(draws) * 0.012
+  var quickest: Order? = none, least_time = partners * count_time
+  for order in 1..=8 {
+    // A draw is in half of its stretch's panels.
+    hash_time = 0.25 * F64(draws) * F64(1 << (order - 1))
+    if hash_time > least_time { break }
+
+    time = hash_time + of(draws, most, order)
+      .sum(panel => 10.0 + partners * chance.powi(panel.size) * (15.0 + count_time))
+    if time < least_time {
+      quickest = order
+      least_time = time
+    }
+  }
+
+  quickest
+}

@@ -23,6 +23,45 @@ spec fn is_row(row: [u64], draws: [List<Size>], unit: Int, blocks: Int, bits: In
     and every at, word in row { is_word(word, draws, unit, at / bits, at % bits) }
 }
 
+spec fn are_rows(rows: Rows, draws: [List<Size>]) -> Bool {
+  width = rows.blocks * rows.bits
+  are_draws(draws, rows.units, rows.group_count)
+    and 1 <= rows.bits < 63
+    and rows.group_count <= 1 << rows.bits
+    and rows.blocks * 64 >= draws.size
+    and rows.words.size == rows.units * width
+    and every unit in 0..rows.units {
+      is_row(rows.words[unit * width..][..width], draws, unit, rows.blocks, rows.bits)
+    }
+}
+
+spec fn has_if_wanted(
+  found: Set<Tally>,
+  draws: [List<Size>],
+  least: Int,
+  first: Int,
+  second: Int,
+) -> Bool {
+  times_together(draws, first, second) < least
+    or any tally in found { tally.first == first and tally.second == second }
+}
+
+// Whether `found` has `first`'s partners before `end`, of those that this panel keeps with it.
+spec fn has_linked(
+  found: Set<Tally>,
+  draws: [List<Size>],
+  panel: [Size],
+  least: Int,
+  first: Int,
+  end: Int,
+) -> Bool {
+  every second in first + 1..end {
+    if are_together_in(draws, panel, first, second) {
+      has_if_wanted(found, draws, least, first, second)
+    }
+  }
+}
+
 // The lanes in which any of the words from `start` to `end` differ.
 spec fn differing_lanes(a: [u64], b: [u64], start: Int, end: Int) -> u64 {
   decreases end - start

@@ -19,6 +19,21 @@ pub spec fn are_panels(panels: [List<Size>], draws: Size, most: Size, order: Ord
   }
 }
 
+// Whether units that a panel keeps together have the same key.
+pub spec fn are_keys(hashes: [u64], draws: [List<Size>], panel: [Size]) -> Bool {
+  every first in 0..hashes.size {
+    every second in 0..hashes.size {
+      if are_together_in(draws, panel, first, second) { hashes[first] == hashes[second] }
+    }
+  }
+}
+
+pub spec fn is_next(hashes: [u64], unit: Int, next: Int) -> Bool {
+  0 <= unit < next <= hashes.size
+    and (next == hashes.size or hashes[next] == hashes[unit])
+    and every skipped in unit + 1..next { hashes[skipped] != hashes[unit] }
+}
+
 // Has a bit for each of these draws that puts the units apart, which is 1 if the pattern picks it.
 spec fn marks(
   draws: [List<Size>],
