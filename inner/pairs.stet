@@ -76,7 +76,7 @@ fn rows_of(draws: [List<Size>], units: Size, group_count: Size) -> Rows {
   Rows { units, group_count, bits, blocks, words }
 }
 
-fn try_all(rows: Rows, draws: [List<Size>], least: Size) -> List<Tally> {
+simd fn try_all(rows: Rows, draws: [List<Size>], least: Size) -> List<Tally> {
   proved require are_rows(rows, draws) and least <= draws.size
 
   claim every tally in result { is_true(tally, draws, rows.units, least) }
@@ -215,7 +215,7 @@ fn word_of(draws: [List<Size>], unit: Size, block: Size, bit: Size) -> u64 {
   )
 }
 
-// Returns none as soon as the count is over `most`, which for most pairs is within a few blocks.
+// Returns none if the count is over `most`, which for most pairs it is within a few blocks.
 inline fn count_apart(a: [u64], b: [u64], bits: Size, most: Size) -> Int? {
   require a.size == b.size, bits >= 1
   proved require a.size % bits == 0
@@ -228,6 +228,18 @@ inline fn count_apart(a: [u64], b: [u64], bits: Size, most: Size) -> Int? {
   }
 
   var apart = 0
+
+  // With two groups, it's several times quicker to count every block than to look for an early end.
+  if bits == 1 {
+    for at in 0..a.size {
+      invariant apart == lanes_apart(a, b, at, bits)
+
+      apart += (a[at] ^ b[at]).count_ones()
+    }
+
+    return if apart <= most { apart } else { none }
+  }
+
   spec var block = 0
   for start in 0..a.size by bits {
     invariant start == block * bits and apart == lanes_apart(a, b, block, bits) and apart <= most

@@ -95,7 +95,7 @@ pub fn links(hashes: [u64]) -> List<Size> {
 pub fn quickest_order(draws: Size, most: Size, sizes: [Int], chance: F64) -> Order? {
   // The times are rough measurements, in nanoseconds for each unit.
   partners = F64(sizes.sum()) / 2.0
-  count_time = F64(draws) * 0.012
+  count_time = F64(draws) * if sizes.size == 2 { 0.003 } else { 0.012 }
   var quickest: Order? = none, least_time = partners * count_time
   for order in 1..=8 {
     // A draw is in half of its stretch's panels.
