@@ -1,7 +1,7 @@
 # Notes
 
 ## Open questions
-None.
+- Does the time have to grow in step with the roster for every design? I took it to mean designs like the 200,000 customers in equal groups. If one group has over about 80% of the roster, or `nearly_always` is much under 0.9, every pair is close to being reported, and I know of no way to skip most of them without risking a missed one (rule 7). So those still count every pair, and README.md gives their times.
 
 ## Rules that must always hold
 1. Every unit is in one group, and every group has exactly the size that I asked for.

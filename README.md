@@ -137,7 +137,7 @@ Proved, for every call that returns:
 - **Blanks.** `design.blanks` has every blank exactly once, in the roster's order, and nothing else. What a blank counts as is only tested.
 - **Comparison draws.** They're the first that pass the same thresholds, in order and with none skipped, from the seed's comparison stream. There are as many as were asked for, unless their budget ran out.
 - **Pairs.** `together` has every pair that shares a group in at least a cutoff number of the comparison draws, with its true share, and no other pair. The cutoff, which comes from `nearly_always` and the allowance for luck, is only tested.
-- **Warnings.** Unless you get `too_few_comparisons`, a pair that was never apart in the comparison draws is reported, and so is a unit that never changed groups. If there's no warning, every unit got a group of each size in some comparison draw. `crowded_tier` is given exactly when its row above says. An `:assigned` trial has no warning and no reported pair. It has all the comparison draws that were asked for, and they hold at least `least_distinct` different splits.
+- **Warnings.** Unless you get `too_few_comparisons`, a pair that was never apart in the comparison draws is reported, and so is a unit that never changed groups. If there's no warning, every unit got a group of each size in some comparison draw. `crowded_tier` is given exactly when its row above says, taking a tier to keep 1 if its threshold is infinite. An `:assigned` trial has no warning and no reported pair. It has all the comparison draws that were asked for, and they hold at least `least_distinct` different splits.
 - **Refusals.** `freeze` refuses every roster, list of sizes or list of tiers that breaks the rules in NOTES.md, and refuses others only with `pilot_too_small`. Which pilots it refuses as too small is only tested. `limit.distance` fails exactly when it isn't given an assignment with the design's sizes.
 
 These proofs share three gaps:
@@ -160,9 +160,19 @@ Only tested:
 - That luck reaches a pair's cutoff at most 1% of the time, against the exact binomial distribution.
 - Which units are reported as nearly always in a group, or nearly never, and their shares. The proofs cover only always and never.
 - That `few_assignments` is given only when splits are few, and carries their number. What's proved is that too few splits always get some warning.
+- That `together` lists each pair once, in the roster's order.
+- That the time grows about in step with the roster, by test/customers.stet and slow/growth.stet.
 - That a roomy design gets no warnings, when a tier is idle, and which `Problem` each refusal gives.
 
 ## Time and memory
-Most of the time goes to the comparison draws, and grows as the limits get stricter. With the defaults and limits that keep 1% of draws, 200 units take a quarter of a second. With 20 measurements, 10,000 units take 12 s and 90 MB, and 50,000 take under two minutes and 440 MB. Blanks add no time to the draws, and listing 900,000 of them adds about 70 MB.
+Most of the time goes to the comparison draws, and grows as the limits get stricter. With the defaults, 20 measurements and limits that keep 1% of draws, 200 units take a tenth of a second, 10,000 take 5 s and 90 MB, and 50,000 take 21 s and 440 MB. Blanks add no time to the draws, and listing 900,000 of them adds about 70 MB. They do slow `freeze` if very many measurements have them, by 1 s for 100 measurements of 10,000 units.
+
+The time grows about in step with the roster. These are for one measurement, two equal groups and a `keep` of 0.1:
+
+| Units | 25,000 | 50,000 | 100,000 | 200,000 | 400,000 |
+|-|-|-|-|-|-|
+| `freeze` and `draw` | 2 s | 4 s | 8 s | 19 s, and 1.7 GB | 43 s |
+
+That's because the search for pairs can rule most of them out without counting them. It can't if one group has over about 80% of the roster, or if you lower `nearly_always` much, and then its part of the time grows with the square of the roster. Split 90% and 10%, 200,000 units take 70 s, or about twice that on a processor without AVX-512. Split 90%, 5% and 5%, 50,000 take 28 s, so 200,000 would take several minutes.
 
 With 10,000 units in pairs, in two groups or three, a run takes two or three times as long as without strata. Strata cost more when groups are many: in 100 groups those pairs take about 15 times as long, and in 5,000 groups several minutes.
