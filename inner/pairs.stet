@@ -86,8 +86,6 @@ simd fn try_all(rows: Rows, draws: [List<Size>], least: Size) -> List<Tally> {
   var tallies = List<Tally>()
   for first in 0..units {
     for second in first + 1..units {
-      invariant every earlier in 0..first { lists_partners(tallies, draws, least, earlier, units) }
-
       // This unit's partners are listed as far as the search has come.
       invariant lists_partners(tallies, draws, least, first, second)
 

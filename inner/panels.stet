@@ -59,6 +59,7 @@ pub simd fn keys(draws: [List<Size>], panel: [Size], units: Size) -> List<u64> {
 
   var hashes = List.filled(units, u64(0))
   for done, number in panel {
+    // Units that have been together so far have the same hash.
     invariant are_keys(hashes, draws, panel[..done]) and hashes.size == units
 
     for unit, group in draws[number] { hashes[unit] = hashes[unit] *% 33 +% u64(group) }
@@ -76,8 +77,6 @@ pub fn links(hashes: [u64]) -> List<Size> {
   var next = List.filled(units, Size(units)), firsts = Map<u64, Size>()
   firsts.reserve(units)
   for unit, key in reverse hashes {
-    invariant next.size == units and every done in unit..units { is_next(hashes, done, next[done]) }
-
     // Each key that's been met has the earliest of its units so far.
     invariant every each, first in firsts { unit <= first < units and hashes[first] == each }
     invariant every done in unit..units {

@@ -93,10 +93,6 @@ pub fn measure(roster: Roster, tiers: [Tier]) -> Measured fails Problem {
       every name in tiers[earlier].measurements { roster.measurements.has(name) }
     }
 
-    invariant metrics.size == index and every at, metric in metrics {
-      every name in metric.measurements { tiers[at].measurements.has(name) }
-    }
-
     var used = List<Text>(), columns = List<List<F64>>()
     for done, measurement in tier.measurements {
       invariant every at in 0..done { roster.measurements.has(tier.measurements[at]) }

@@ -65,16 +65,9 @@ proof fn marks_are_few(
   claim 0 <= marks(draws, first, second, start, end, pattern) < 1 << bits
 
   if start < end {
-    apart_only_grows(draws, first, second, start, end - 1)
     is_apart = group_in(draws, end - 1, first) != group_in(draws, end - 1, second)
     marks_are_few(draws, first, second, start, end - 1, pattern, bits - Int(is_apart))
   }
-}
-
-proof fn apart_only_grows(draws: [List<Size>], first: Int, second: Int, start: Int, end: Int) {
-  require start <= end
-
-  claim draws_apart(draws, first, second, start) <= draws_apart(draws, first, second, end)
 }
 
 // Whether a pattern picks none of these draws that put the units apart.
@@ -139,7 +132,6 @@ proof fn some_pattern_avoids(
       every b in 0..a { all_marks[a] != all_marks[b] }
     } by {
       difference_avoids(draws, first, second, start, end, u8(a), u8(b))
-      prove 1 <= Int(u8(a) ^ u8(b)) < 1 << order
     }
 
     pigeonhole_in_range(all_marks, each => each, 0, 1 << (order - 1))
@@ -204,7 +196,6 @@ pub proof fn some_panel_keeps(
   if every panel in panels { not are_together_in(draws, panel, first, second) } {
     stretches = most / order + 1
     often_apart(draws, first, second, panels, most, order, stretches)
-    apart_only_grows(draws, first, second, stretches * (draws.size / stretches), draws.size)
     apart_or_together(draws, first, second, draws.size)
   }
 }
