@@ -148,7 +148,7 @@ These proofs share three gaps:
 The compiler keeps the thresholds frozen: callers can only read them, and `draw` can't change a `Design`. test/frozen.sh checks that a caller's attempts to change one are refused.
 
 Only tested:
-- That a program which adds this package can be released. test/release.sh tries each example here, and each of the calls, from a new project.
+- That a program which adds this package can be released. slow/release.sh tries each example here, and each of the calls, from a new project. `stet test` doesn't run it, so run it after changing a claim.
 - That the distance is the Mahalanobis distance, against a textbook version with a covariance matrix.
 - That a blank counts as its stratum's mean or the roster's, gives no warning, and leaves the known values balanced. That a roster with no blanks gives the trial it always did is tested by replaying known seeds.
 - That some draw passes all the thresholds, and that they're the chi-squared quantiles on a large roster.

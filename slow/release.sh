@@ -1,5 +1,6 @@
 #!/bin/sh
 # Checks that a new project which adds this package can be released, and what it then prints.
+# Run it from the project's top, after any change to a claim.
 set -eu
 
 package=$PWD
