@@ -161,7 +161,7 @@ Only tested:
 - Which units are reported as nearly always in a group, or nearly never, and their shares. The proofs cover only always and never.
 - That `few_assignments` is given only when splits are few, and carries their number. What's proved is that too few splits always get some warning.
 - That `together` lists each pair once, in the roster's order.
-- That the time grows about in step with the roster, by test/customers.stet and slow/growth.stet.
+- That the time grows about in step with the roster, by test/large_customers.stet and slow/growth.stet.
 - That a roomy design gets no warnings, when a tier is idle, and which `Problem` each refusal gives.
 
 ## Time and memory
