@@ -1,6 +1,7 @@
 import random
 import ./inner/samples { filling, roster_of, stores, with_strata }
 import ./inner/textbook
+import ./test/helpers { trial_of }
 
 const two_tiers: List<Tier> = [
   Tier { measurements: ["sales"], keep: 0.2 },
@@ -270,13 +271,6 @@ test "freeze checks the roster and the sizes" {
 }
 
 const no_comparisons = Comparing { draws: 0 }
-
-fn trial_of(outcome: Outcome) -> Trial {
-  match outcome {
-    :assigned(trial) | :warned(trial) => trial
-    :exhausted => panic("the budget ran out")
-  }
-}
 
 // Applies the thresholds of a design on `two_tiers` to the textbook's distances.
 fn passes_by_the_book(design: Design, roster: Roster, groups: [Size]) -> Bool {

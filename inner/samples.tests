@@ -1,7 +1,10 @@
-// Rosters for the tests.
+// Rosters and tiers for the tests.
 
 import random
 import ./roster { Roster, Unit }
+import ./tiers { Tier }
+
+pub fn tier(take measurements: List<Text>, keep: F64 = 0.5) -> Tier { Tier { measurements, keep } }
 
 // Makes a roster from a column of values for each measurement. The ids are u0, u1 and so on.
 pub fn roster_of(columns: [(Str, List<F64>)]) -> Roster {

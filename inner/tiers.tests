@@ -1,8 +1,6 @@
 import ./dealer { Dealer }
-import ./samples { roster_of, stores }
+import ./samples { roster_of, stores, tier }
 import ./textbook
-
-fn tier(take measurements: List<Text>) -> Tier { Tier { measurements, keep: 0.5 } }
 
 test "a distance worked out by hand" {
   // The means differ by 2 and the variance is 5/3, so M = (2 * 2 / 4) * 2^2 / (5/3).

@@ -1,30 +1,20 @@
 // Rosters with blanks, as a caller sees them.
 
 import random
-import rerandomize { Blank, Comparing, Design, Roster, SetAside, Tier, Trial, freeze }
-import ../inner/samples { filling, roster_of, stores, with_strata }
+import rerandomize { Blank, Comparing, Design, Roster, SetAside, Trial, freeze }
+import ../inner/samples { filling, roster_of, stores, tier, with_strata }
 import ../inner/textbook
+import ./helpers { design_on, store_sales, unwarned_trial }
 
 const blank = F64.nan()
 
-fn tier(take measurements: List<Text>, keep: F64) -> Tier { Tier { measurements, keep } }
-
 // Stores 4 and 10 get `unknown`. The mean of the other 46 is 874.
 fn sales_with(unknown: F64) -> List<F64> {
-  List.filled_by(48, n => if n == 4 or n == 10 { unknown } else { F64(100 + n * n) })
+  List.filled_by(48, n => if n == 4 or n == 10 { unknown } else { store_sales[n] })
 }
 
 fn areas() -> List<F64> {
   List.filled_by(48, n => if n == 0 { blank } else { F64(50 + n % 7) })
-}
-
-fn design_on_sales(columns: [(Str, List<F64>)], strata: [Text] = []) -> Design {
-  freeze(with_strata(roster_of(columns), strata), [24, 24], [tier(["sales"], 0.1)], 1)
-}
-
-fn unwarned_trial(design: Design) -> Trial {
-  :assigned(trial) = design.draw(2) else panic("it has a warning, or no assignment")
-  trial
 }
 
 test "distances with a blank, worked out by hand" {
@@ -49,8 +39,8 @@ test "each measurement has its own mean, and a unit may be all blanks" {
 }
 
 test "blanks give the trial that typing the mean would, and no warning" {
-  blanked = design_on_sales([("sales", sales_with(blank))])
-  typed = design_on_sales([("sales", sales_with(874.0))])
+  blanked = design_on([("sales", sales_with(blank))])
+  typed = design_on([("sales", sales_with(874.0))])
   expect blanked.limits[0].threshold == typed.limits[0].threshold
   expect unwarned_trial(blanked) == unwarned_trial(typed)
 }
@@ -58,8 +48,8 @@ test "blanks give the trial that typing the mean would, and no warning" {
 test "with strata, blanks give the trial that typing their stratum's mean would" {
   // The first region's other 12 stores have sales of 1903 in all.
   regions = filling([14, 10, 8, 6, 6, 4])
-  blanked = design_on_sales([("sales", sales_with(blank))], regions)
-  typed = design_on_sales([("sales", sales_with(1903.0 / 12.0))], regions)
+  blanked = design_on([("sales", sales_with(blank))], strata: regions)
+  typed = design_on([("sales", sales_with(1903.0 / 12.0))], strata: regions)
   expect blanked.limits[0].threshold.is_near(typed.limits[0].threshold, 1e-15)
 
   trial = unwarned_trial(blanked)
@@ -72,14 +62,14 @@ test "with strata, blanks give the trial that typing their stratum's mean would"
 
 test "with blanks, one stratum still gives the same trial as none" {
   columns = [("sales", sales_with(blank))]
-  trial = unwarned_trial(design_on_sales(columns, filling([48])))
-  expect Trial { ..trial, strata: [] } == unwarned_trial(design_on_sales(columns))
+  trial = unwarned_trial(design_on(columns, strata: filling([48])))
+  expect Trial { ..trial, strata: [] } == unwarned_trial(design_on(columns))
 }
 
 // The last `count` stores get `unknown`, and the strata are runs of `size` stores.
 fn design_ending_in(unknown: F64, count: Size, size: Size) -> Design {
-  sales = List.filled_by(48, n => if n >= 48 - count { unknown } else { F64(100 + n * n) })
-  design_on_sales([("sales", sales)], filling(List.filled(48 / size, size)))
+  sales = List.filled_by(48, n => if n >= 48 - count { unknown } else { store_sales[n] })
+  design_on([("sales", sales)], strata: filling(List.filled(48 / size, size)))
 }
 
 test "a blank counts as its stratum's mean, or the roster's if its stratum has no known value" {
@@ -95,19 +85,22 @@ test "a blank counts as its stratum's mean, or the roster's if its stratum has n
 }
 
 test "a blank in a measurement that's in no tier doesn't change the trial" {
-  design = design_on_sales([("sales", sales_with(blank)), ("area", areas())])
+  design = design_on([("sales", sales_with(blank))], unlisted: [("area", areas())])
   expect design.set_aside == [SetAside { measurement: "area", reason: :in_no_tier }]
-  expect unwarned_trial(design) == unwarned_trial(design_on_sales([("sales", sales_with(blank))]))
+  expect unwarned_trial(design) == unwarned_trial(design_on([("sales", sales_with(blank))]))
 }
 
 test "a measurement that's all blanks is refused, in a tier or not, and so is an infinite value" {
   var sales = sales_with(blank)
   nothing = List.filled(48, blank)
-  expect design_on_sales([("sales", sales), ("area", nothing)]) fails :all_blank("area")
-  expect design_on_sales([("sales", nothing), ("area", areas())]) fails :all_blank("sales")
+  expect design_on([("sales", sales)], unlisted: [("area", nothing)]) fails :all_blank("area")
+  expect design_on([("sales", nothing)], unlisted: [("area", areas())]) fails :all_blank("sales")
 
   sales[7] = F64.infinity()
-  expect design_on_sales([("sales", sales), ("area", areas())]) fails :not_finite("u7", "sales")
+  expect design_on([("sales", sales)], unlisted: [("area", areas())]) fails :not_finite(
+    "u7",
+    "sales",
+  )
 }
 
 // Blanks about a third of the values, but none of the last four stores'.
@@ -157,14 +150,13 @@ test "in matched pairs, the others are never tilted to make up for one with a bl
 test "with blanks, a constant and a copy are still named, and change nothing" {
   sales = sales_with(blank)
   open = List.filled_by(48, n => if n % 5 == 0 { blank } else { 0.1 })
-  roster = roster_of([("open", open), ("sales", sales), ("cents", sales.map(it => 100.0 * it))])
-  design = freeze(roster, [24, 24], [tier(["open", "sales", "cents"], 0.1)], 1)
+  design = design_on([("open", open), ("sales", sales), ("cents", sales.map(it => 100.0 * it))])
   expect design.set_aside == [
     SetAside { measurement: "open", reason: :constant },
     SetAside { measurement: "cents", reason: :redundant },
   ]
 
-  expect unwarned_trial(design) == unwarned_trial(design_on_sales([("sales", sales)]))
+  expect unwarned_trial(design) == unwarned_trial(design_on([("sales", sales)]))
 }
 
 fn listed(design: Design) -> List<Text> { design.blanks.map(each => "{each}") }
@@ -176,8 +168,8 @@ test "a blank is listed by unit and measurement" {
 }
 
 test "a mean that was typed isn't a blank" {
-  expect design_on_sales([("sales", sales_with(874.0))]).blanks.is_empty()
-  expect listed(design_on_sales([("sales", sales_with(blank))]))
+  expect design_on([("sales", sales_with(874.0))]).blanks.is_empty()
+  expect listed(design_on([("sales", sales_with(blank))]))
     == ["unit u4's sales is blank", "unit u10's sales is blank"]
 }
 
@@ -187,7 +179,7 @@ test "a unit's blanks are in the roster's order of measurements, and not the tie
 }
 
 test "blanks are listed even if their measurement is in no tier" {
-  expect listed(design_on_sales([("sales", sales_with(blank)), ("area", areas())]))
+  expect listed(design_on([("sales", sales_with(blank))], unlisted: [("area", areas())]))
     == ["unit u0's area is blank", "unit u4's sales is blank", "unit u10's sales is blank"]
 }
 

@@ -1,15 +1,11 @@
 // Randomizing within strata, as a caller sees it.
 
 import random
-import rerandomize { Comparing, Design, Outcome, Pair, StratumCounts, Tier, Trial, freeze }
+import rerandomize { Comparing, Design, Pair, StratumCounts, Tier, Trial, freeze }
 import ../inner/samples { filling, roster_of, stores, with_strata }
+import ./helpers { design_on, store_sales, trial_of }
 
 const regions = [14, 10, 8, 6, 6, 4]
-
-fn regional_design(names: [Text]) -> Design {
-  roster = roster_of([("sales", List.filled_by(48, n => F64(100 + n * n)))])
-  freeze(with_strata(roster, names), [24, 24], [Tier { measurements: ["sales"], keep: 0.1 }], 1)
-}
 
 // Has no tiers.
 fn plain_design(names: [Text], sizes: [Int]) -> Design {
@@ -20,18 +16,18 @@ test "if only some units have a stratum, the first without one is named" {
   var names = filling(regions)
   names[3] = ""
   names[9] = ""
-  expect regional_design(names) fails :missing_stratum("u3")
+  expect design_on([("sales", store_sales)], strata: names) fails :missing_stratum("u3")
   expect plain_design(["", "", "", "a"], [2, 2]) fails :missing_stratum("u0")
   expect plain_design(["a", "a", "a", ""], [2, 2]) fails :missing_stratum("u3")
 }
 
 test "a misspelled region is small, unless its share of each group is a whole unit" {
   var names = List<Text>.filled(14, "North") + filling(regions[1..])
-  expect regional_design(names).small_strata.is_empty()
+  expect design_on([("sales", store_sales)], strata: names).small_strata.is_empty()
   names[3] = "north"
-  expect regional_design(names).small_strata == ["north"]
+  expect design_on([("sales", store_sales)], strata: names).small_strata == ["north"]
   names[9] = "north"
-  expect regional_design(names).small_strata.is_empty()
+  expect design_on([("sales", store_sales)], strata: names).small_strata.is_empty()
 }
 
 test "small strata are judged by the smallest group, and come in order of first appearance" {
@@ -39,13 +35,6 @@ test "small strata are judged by the smallest group, and come in order of first 
   expect plain_design(names, each([2, 6], [6, 2])).small_strata == ["z", "a"]
   expect plain_design(names, [4, 4]).small_strata.is_empty()
   expect plain_design(List.filled(8, each("", "all")), [1, 7]).small_strata.is_empty()
-}
-
-fn trial_of(outcome: Outcome) -> Trial {
-  match outcome {
-    :assigned(trial) | :warned(trial) => trial
-    :exhausted => panic("the budget ran out")
-  }
 }
 
 // Counts each stratum's units in each group, in order of first appearance.
@@ -74,7 +63,8 @@ fn is_fair(names: [Text], groups: [Size], sizes: [Int]) -> Bool {
 
 test "every region is split evenly, and the tier keeps its share of those draws" {
   names = filling(regions)
-  :assigned(trial) = regional_design(names).draw(2, budget: 1000) else panic("it has a warning")
+  :assigned(trial) = design_on([("sales", store_sales)], strata: names).draw(2, budget: 1000)
+    else panic("it has a warning")
   for groups in [trial.groups] + trial.comparison.draws {
     expect table_of(names, groups, 2) == [[7, 7], [5, 5], [4, 4], [3, 3], [3, 3], [2, 2]]
   }
@@ -84,8 +74,8 @@ test "every region is split evenly, and the tier keeps its share of those draws"
 }
 
 test "one stratum for the whole roster gives the same trial as none" {
-  one = regional_design(filling([48]))
-  plain = regional_design([])
+  one = design_on([("sales", store_sales)], strata: filling([48]))
+  plain = design_on([("sales", store_sales)])
   expect one.limits[0].threshold == plain.limits[0].threshold
 
   expected = trial_of(plain.draw(2))
