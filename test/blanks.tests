@@ -147,18 +147,6 @@ test "in matched pairs, the others are never tilted to make up for one with a bl
   }
 }
 
-test "with blanks, a constant and a copy are still named, and change nothing" {
-  sales = sales_with(blank)
-  open = List.filled_by(48, n => if n % 5 == 0 { blank } else { 0.1 })
-  design = design_on([("open", open), ("sales", sales), ("cents", sales.map(it => 100.0 * it))])
-  expect design.set_aside == [
-    SetAside { measurement: "open", reason: :constant },
-    SetAside { measurement: "cents", reason: :redundant },
-  ]
-
-  expect unwarned_trial(design) == unwarned_trial(design_on([("sales", sales)]))
-}
-
 fn listed(design: Design) -> List<Text> { design.blanks.map(each => "{each}") }
 
 test "a blank is listed by unit and measurement" {

@@ -1,7 +1,25 @@
-// Designs with as many measurements as their rosters have room for, as a caller sees them.
+// Idle and crowded tiers, as a caller sees them.
 
 import random
 import rerandomize { Comparing, Design, Roster, Tier, Unit, Warning, freeze }
+import ../inner/samples { stores }
+
+test "a tier with so many measurements that every draw ties is warned of" {
+  tiers = [Tier { measurements: ["sales", "area", "staff"], keep: 0.1 }]
+  design = freeze(stores(4, 1), [2, 2], tiers, 1, pilot_draws: 200)
+  expect design.compare(2).warnings == [:idle_tier(0), :few_assignments(3)]
+}
+
+test "a tier that rejected even one pilot draw isn't idle" {
+  tiers = [Tier { measurements: ["sales"], keep: 0.999 }]
+  design = freeze(stores(40, 1), [20, 20], tiers, 1, pilot_draws: 1000)
+  expect design.limits[0].kept == 0.999 and design.compare(2).warnings.is_empty()
+}
+
+test "a tier that was asked to keep everything isn't idle" {
+  design = freeze(stores(40, 1), [20, 20], [Tier { measurements: ["sales"], keep: 1.0 }], 1, 100)
+  expect design.compare(2).warnings.is_empty()
+}
 
 // Twenty stores have sales and `count` more measurements.
 fn stores_with(count: Size) -> Roster {
