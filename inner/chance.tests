@@ -147,6 +147,7 @@ test "each warning reads as a sentence" {
     :few_assignments(1),
     :too_few_comparisons(3),
     :idle_tier(0),
+    :crowded_tier(1),
   ]
   expect warnings.map(warning => "{warning}") == [
     "1 pair is nearly always together",
@@ -156,5 +157,6 @@ test "each warning reads as a sentence" {
     "the comparison draws hold only 1 split, counting swaps of equal groups as one",
     "too few comparison draws (3) to judge how much chance is left",
     "tier 0 rejected no pilot draw, so it does little or nothing",
+    "tier 1 can undo earlier tiers, since there are too many measurements for the roster",
   ]
 }

@@ -47,7 +47,7 @@ fn table_of(names: [Text], groups: [Size], group_count: Size) -> List<List<Size>
   rows.values()
 }
 
-// This is the rule as the ticket words it.
+// Whether each group has its size, and each stratum has its share of it, rounded down or up.
 fn is_fair(names: [Text], groups: [Size], sizes: [Int]) -> Bool {
   rows = table_of(names, groups, sizes.size)
   for group, size in sizes {
@@ -237,7 +237,7 @@ test "published seeds replay the same stratified trial" {
     == "201121002121210022110122112122021120202122020021221202101121221100220212101121220202121"
 }
 
-test "strata change no distance, and nothing that's set aside" {
+test "without blanks, strata change no distance, and nothing that's set aside" {
   names = filling([5, 7])
   roster = roster_of([
     ("region", names.map(name => F64(Int(name == "s0")))),
