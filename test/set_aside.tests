@@ -218,6 +218,18 @@ test "a copy with a blank of its own is named, and changes nothing" {
   expect outcome is :assigned(_) and outcome == plain.draw(2)
 }
 
+test "where a copy is known, an earlier measurement's blank counts as its stratum's mean" {
+  // Store 47's blank counts as its partner's sales, which are 2216. Its real ones are 2309.
+  last = each(221_600.0, 230_900.0)
+  columns = [("sales", blank_at(store_sales, 47)), ("cents", blank_at(cents[..47] + [last], 4))]
+  design = design_on(columns, strata: filling([2; 24]))
+  if last == 221_600.0 {
+    expect design.set_aside == [redundant("cents")]
+  } else {
+    expect design.set_aside.is_empty() and design.limits[0].measurements == ["sales", "cents"]
+  }
+}
+
 test "a total with a blank is redundant, whether or not its part has that blank" {
   part = if each(false, true) { blank_at(web, 8) } else { copy web }
   expect design_on([
