@@ -112,8 +112,8 @@ pub fn freeze(
 
   rosters.check(roster)
   rosters.check_sizes(sizes, roster.units.size)
-  measured = tiering.measure(roster, tiers)
   strata = stratifying.of(roster)
+  measured = tiering.measure(roster, strata, tiers)
   dealer = Dealer(sizes, strata)
 
   Design {

@@ -17,8 +17,10 @@ const rounding = 16.0 * F64.epsilon()
 // this share of its standard deviation is left, that's rounding, and mustn't explain anything.
 const rounding_share = 1e-10
 
-// Both lists have an item for each measurement in use, with a number for each unit.
+// `columns` and `directions` have an item for each measurement in use, with a number for each unit.
 pub type Basis {
+  // These decide what a blank counts as.
+  strata: [Stratum],
   // The scaled values, with their blanks filled in.
   columns: List<List<F64>> = [],
   // Each has a mean of 0 and a length of 1, and is at right angles to the others.
@@ -28,12 +30,12 @@ pub type Basis {
 // Scores have a mean of 0 and a sample variance of 1, and are uncorrelated with all earlier ones.
 pub type Added = scores(List<F64>) | constant | redundant
 
-pub fn Basis.new() -> Basis { Basis {} }
+pub fn Basis.new(strata: [Stratum]) -> Basis { Basis { strata } }
 
 // Takes one measurement's value for each unit, and returns what's new in it. If nothing is, the
 // basis stays as it was. A NaN is a blank. There has to be at least one known value, and they have
 // to be finite.
-pub fn Basis.add(edit self, values: [F64], strata: [Stratum] = []) -> Added {
+pub fn Basis.add(edit self, values: [F64]) -> Added {
   claim if result is :scores(scores) { scores.size == values.size }
   claim if result is not :scores(_) { identical(self, old self) }
 
@@ -44,13 +46,13 @@ pub fn Basis.add(edit self, values: [F64], strata: [Stratum] = []) -> Added {
   // enough to make a copy look like a new measurement.
   var centered = copy column
   center(edit centered)
-  fill_blanks(edit centered, strata)
+  fill_blanks(edit centered, @strata)
   direction = new_direction(centered, @directions, redundancy_tolerance) else return :redundant
   if @explains_where_known(column) { return :redundant }
 
   scale = F64(values.size - 1).sqrt()
   scores = direction.map(value => value * scale)
-  fill_blanks(edit column, strata)
+  fill_blanks(edit column, @strata)
   @columns.push(column)
   @directions.push(direction)
   :scores(scores)

@@ -4,7 +4,7 @@ import ./basis { Basis }
 import ./metric { Metric }
 import ./problem { Problem }
 import ./roster { Roster, are_unique, first_repeat }
-import ./strata as stratifying
+import ./strata { Stratum }
 
 // A balance limit. Of the draws that pass the earlier tiers, this one keeps the share `keep` that's
 // best balanced on its measurements. So 0.1 keeps a tenth, and 1 keeps them all.
@@ -56,8 +56,8 @@ pub spec fn times_used(metrics: [Metric], name: Text) -> Int {
 }
 
 // Each tier measures only what the earlier tiers don't explain, so that no imbalance counts twice.
-// The roster has to have been checked.
-pub fn measure(roster: Roster, tiers: [Tier]) -> Measured fails Problem {
+// The roster has to have been checked, and `strata` are the ones that it names.
+pub fn measure(roster: Roster, strata: [Stratum], tiers: [Tier]) -> Measured fails Problem {
   proved require are_unique(roster.measurements)
 
   claim succeeds == are_valid(tiers, roster)
@@ -86,8 +86,7 @@ pub fn measure(roster: Roster, tiers: [Tier]) -> Measured fails Problem {
 
   check(tiers)
 
-  strata = stratifying.of(roster)
-  var basis = Basis(), metrics = List<Metric>(), set_aside = List<SetAside>()
+  var basis = Basis(strata), metrics = List<Metric>(), set_aside = List<SetAside>()
   for index, tier in tiers {
     invariant every earlier in 0..index {
       every name in tiers[earlier].measurements { roster.measurements.has(name) }
@@ -104,7 +103,7 @@ pub fn measure(roster: Roster, tiers: [Tier]) -> Measured fails Problem {
       invariant every name in used { tier.measurements.has(name) }
 
       at = roster.measurements.find(measurement) else fail :unknown_measurement(measurement)
-      match basis.add(roster.units.map(unit => unit.values[at]), strata) {
+      match basis.add(roster.units.map(unit => unit.values[at])) {
         :scores(scores) => {
           used.push(measurement)
           columns.push(scores)

@@ -4,14 +4,14 @@ import ./textbook
 
 test "a distance worked out by hand" {
   // The means differ by 2 and the variance is 5/3, so M = (2 * 2 / 4) * 2^2 / (5/3).
-  measured = measure(roster_of([("x", [1.0, 2.0, 3.0, 4.0])]), [tier(["x"])])
+  measured = measure(roster_of([("x", [1.0, 2.0, 3.0, 4.0])]), [], [tier(["x"])])
   expect measured.metrics[0].distance([0, 0, 1, 1], [2, 2]).is_near(2.4, 1e-14)
   expect measured.metrics[0].distance([0, 1, 1, 0], [2, 2]).is_near(0.0, 1e-14)
 }
 
 test "a tier's distance is what it adds to the textbook distance of those before it" (seed: u64) {
   roster = stores(12, seed)
-  metrics = measure(roster, [tier(["sales"]), tier(["area", "staff"])]).metrics
+  metrics = measure(roster, [], [tier(["sales"]), tier(["area", "staff"])]).metrics
   all_sizes: List<List<Int>> = [[6, 6], [1, 11], [5, 3, 4]]
   for sizes in all_sizes {
     groups = Dealer(sizes).deal(seed, :real, 0)
@@ -33,8 +33,8 @@ test "measurements that are set aside are named, and change no distance" (seed: 
     }),
   }
 
-  expected = measure(plain, [tier(["sales"]), tier(["area", "staff"])])
-  found = measure(padded, [tier(["open", "sales"]), tier(["area", "cents", "staff", "mix"])])
+  expected = measure(plain, [], [tier(["sales"]), tier(["area", "staff"])])
+  found = measure(padded, [], [tier(["open", "sales"]), tier(["area", "cents", "staff", "mix"])])
   expect expected.set_aside.is_empty()
   expect found.metrics == expected.metrics
   expect found.set_aside.map(each => "{each}") == [
@@ -46,18 +46,18 @@ test "measurements that are set aside are named, and change no distance" (seed: 
 }
 
 test "a tier with nothing left finds every draw balanced" {
-  measured = measure(roster_of([("x", [5.0, 5.0, 5.0])]), [tier(["x"])])
+  measured = measure(roster_of([("x", [5.0, 5.0, 5.0])]), [], [tier(["x"])])
   expect measured.metrics[0].measurements.is_empty()
   expect measured.metrics[0].distance([0, 1, 1], [1, 2]) == 0.0
 }
 
 test "tiers that make no sense are refused" {
   shops = stores(6, 1)
-  expect measure(shops, [tier(["sales"]), tier([])]) fails :empty_tier(1)
-  expect measure(shops, [tier(["salse"])]) fails :unknown_measurement("salse")
-  expect measure(shops, [tier(["area", "area"])]) fails :listed_twice("area")
-  expect measure(shops, [tier(["area"]), tier(["sales", "area"])]) fails :listed_twice("area")
+  expect measure(shops, [], [tier(["sales"]), tier([])]) fails :empty_tier(1)
+  expect measure(shops, [], [tier(["salse"])]) fails :unknown_measurement("salse")
+  expect measure(shops, [], [tier(["area", "area"])]) fails :listed_twice("area")
+  expect measure(shops, [], [tier(["area"]), tier(["sales", "area"])]) fails :listed_twice("area")
 
   keep = each(0.0, -0.1, 1.01, F64.nan())
-  expect measure(shops, [Tier { measurements: ["area"], keep }]) fails :bad_keep(0)
+  expect measure(shops, [], [Tier { measurements: ["area"], keep }]) fails :bad_keep(0)
 }
