@@ -1,8 +1,10 @@
 // Turns correlated measurements into uncorrelated scores, by the Gram-Schmidt process. This gives
 // the Mahalanobis distance without inverting a covariance matrix, which would square its rounding
-// errors, and it finds the constant and redundant measurements along the way.
+// errors, and it finds the constant and redundant measurements along the way. blanks.stet has the
+// rule for what a blank counts as.
 
 import math
+import ./blanks { filled, known, known_mean }
 import ./strata { Stratum }
 
 // A measurement is redundant if earlier ones explain all but this share of its standard deviation.
@@ -11,17 +13,18 @@ const redundancy_tolerance = 1e-3
 
 // Scaled values that span no more than this, which is 32 steps of a float, are the same apart from
 // rounding. That's enough for totals of a hundred percentages each.
-const rounding = 16.0 * F64.epsilon()
+const constant_span = 16.0 * F64.epsilon()
 
 // On some of the units, a measurement that's in use can follow from the others. If no more than
 // this share of its standard deviation is left, that's rounding, and mustn't explain anything.
-const rounding_share = 1e-10
+const noise_tolerance = 1e-10
 
 // `columns` and `directions` have an item for each measurement in use, with a number for each unit.
 pub type Basis {
   // These decide what a blank counts as.
   strata: [Stratum],
-  // The scaled values, with their blanks filled in.
+  // The scaled values, with their blanks filled in. They aren't centered, since an outlier would
+  // move the mean so far that the other units' differences were rounded away.
   columns: List<List<F64>> = [],
   // Each has a mean of 0 and a length of 1, and is at right angles to the others.
   directions: List<List<F64>> = [],
@@ -39,23 +42,22 @@ pub fn Basis.add(edit self, values: [F64]) -> Added {
   claim if result is :scores(scores) { scores.size == values.size }
   claim if result is not :scores(_) { identical(self, old self) }
 
-  var column = scaled_below_one(values)
-  if span(known(column)) <= rounding { return :constant }
+  scaled = scaled_below_one(values)
+  if is_constant(known(scaled)) { return :constant }
+  direction = @unexplained_direction(scaled) else return :redundant
+  if @explains_where_known(scaled) { return :redundant }
 
-  // Blanks are filled last, since a mean that was rounded at the size of the values could miss by
+  :scores(@keep(scaled, direction))
+}
+
+// Returns the direction of what the measurements in use don't explain in some scaled values, with
+// their blanks filled in, or none if that's too little to use.
+fn Basis.unexplained_direction(self, values: [F64]) -> List<F64>? {
+  claim if result is some(direction) { direction.size == values.size }
+
+  // Centering comes first, since a mean that was rounded at the size of the values could miss by
   // enough to make a copy look like a new measurement.
-  var centered = copy column
-  center(edit centered)
-  fill_blanks(edit centered, @strata)
-  direction = new_direction(centered, @directions, redundancy_tolerance) else return :redundant
-  if @explains_where_known(column) { return :redundant }
-
-  scale = F64(values.size - 1).sqrt()
-  scores = direction.map(value => value * scale)
-  fill_blanks(edit column, @strata)
-  @columns.push(column)
-  @directions.push(direction)
-  :scores(scores)
+  new_direction(filled(centered(values), @strata), @directions, redundancy_tolerance)
 }
 
 // Whether scaled values have blanks, and the measurements in use explain the rest of them.
@@ -69,16 +71,26 @@ fn Basis.explains_where_known(self, values: [F64]) -> Bool {
   // directions say about these units.
   var directions = List<List<F64>>()
   for column in @columns {
-    var part = scaled_below_one(units.map(unit => column[unit]))
-    if span(part) <= rounding { continue }
+    part = scaled_below_one(units.map(unit => column[unit]))
+    if is_constant(part) { continue }
 
-    center(edit part)
-    if new_direction(part, directions, rounding_share) is some(new) { directions.push(new) }
+    if new_direction(centered(part), directions, noise_tolerance) is some(new) {
+      directions.push(new)
+    }
   }
 
-  var centered = known(values)
-  center(edit centered)
-  new_direction(centered, directions, redundancy_tolerance) is none
+  new_direction(centered(known(values)), directions, redundancy_tolerance) is none
+}
+
+// Puts a measurement in use, and returns its scores.
+fn Basis.keep(edit self, take values: List<F64>, take direction: List<F64>) -> List<F64> {
+  claim result.size == (old direction).size
+
+  scale = F64(values.size - 1).sqrt()
+  scores = direction.map(value => value * scale)
+  @columns.push(filled(values, @strata))
+  @directions.push(direction)
+  scores
 }
 
 // Returns the direction of what `directions` don't explain in some roughly centered values, or
@@ -93,7 +105,7 @@ fn new_direction(take rest: List<F64>, directions: [List<F64>], tolerance: F64) 
   // The second pass removes what the first one's rounding left behind.
   for _ in 0..2 {
     for direction in directions { remove_direction(edit rest, direction) }
-    center(edit rest)
+    rest = centered(rest)
   }
 
   left = length(rest)
@@ -110,43 +122,22 @@ fn scaled_below_one(values: [F64]) -> List<F64> {
   values.map(value => value.ldexp(-exponent))
 }
 
-fn span(values: [F64]) -> F64 {
+// Takes scaled values that have no blanks.
+fn is_constant(values: [F64]) -> Bool {
   var least = values[0], most = values[0]
   for value in values {
     least = min(least, value)
     most = max(most, value)
   }
 
-  most - least
-}
-
-fn known(values: [F64]) -> List<F64> { values.filter(value => not value.is_nan()) }
-
-fn known_mean(values: [F64]) -> F64 {
-  numbers = known(values)
-  math.exact_sum(numbers) / F64(numbers.size)
+  most - least <= constant_span
 }
 
 // A blank stays blank.
-fn center(edit values: [F64]) {
+fn centered(take values: List<F64>) -> List<F64> {
   mean = known_mean(values)
   for edit value in values { value -= mean }
-}
-
-// A blank gets the mean of its stratum's known values, or of all of them if its stratum has none.
-fn fill_blanks(edit values: [F64], strata: [Stratum]) {
-  mean = known_mean(values)
-  for stratum in strata {
-    blanks = stratum.units.filter(unit => values[unit].is_nan())
-    if 0 < blanks.size < stratum.units.size {
-      stratum_mean = known_mean(stratum.units.map(unit => values[unit]))
-      for unit in blanks { values[unit] = stratum_mean }
-    }
-  }
-
-  for edit value in values {
-    if value.is_nan() { value = mean }
-  }
+  values
 }
 
 fn remove_direction(edit values: [F64], direction: [F64]) {

@@ -1,12 +1,43 @@
-// Lists the values that a roster leaves blank.
+// The values that a roster leaves blank, which are NaNs: what they count as in a distance, and the
+// list of them.
 
+import math
 import ./roster { Roster, Unit, is_valid }
+import ./strata { Stratum }
 
 // `unit` is the unit's id.
 pub data Blank { unit: Text, measurement: Text }
 
 pub Blank is Shown {
   fn text(self) -> Text { "unit {@unit}'s {@measurement} is blank" }
+}
+
+// Takes one measurement's value for each unit. A blank counts as the mean of its stratum's known
+// values, or of all the known values if it has no stratum, or its stratum has none.
+pub fn filled(take values: List<F64>, strata: [Stratum]) -> List<F64> {
+  claim result.size == (old values).size
+
+  mean = known_mean(values)
+  for stratum in strata {
+    blanks = stratum.units.filter(unit => values[unit].is_nan())
+    if 0 < blanks.size < stratum.units.size {
+      stratum_mean = known_mean(stratum.units.map(unit => values[unit]))
+      for unit in blanks { values[unit] = stratum_mean }
+    }
+  }
+
+  for edit value in values {
+    if value.is_nan() { value = mean }
+  }
+
+  values
+}
+
+pub fn known(values: [F64]) -> List<F64> { values.filter(value => not value.is_nan()) }
+
+pub fn known_mean(values: [F64]) -> F64 {
+  numbers = known(values)
+  math.exact_sum(numbers) / F64(numbers.size)
 }
 
 // A unit's blanks among the first `end` measurements.
