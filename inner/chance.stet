@@ -2,7 +2,8 @@
 
 part proofs/chance
 
-import ./pairs { are_draws, times_together }
+import ./draws { are_draws, times_together }
+import ./pairs
 import ./panels
 
 // With no limits at all, luck alone raises each kind of alarm at most this often.

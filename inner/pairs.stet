@@ -3,21 +3,11 @@
 part proofs/pairs
 
 import masks
+import ./draws { apart_or_together, are_draws, draws_apart, group_in, times_together }
 import ./panels { Order, are_together_in }
 
 // Two units, by their places in the roster, and the number of draws that put them together.
 pub data Tally { first: Size, second: Size, count: Size }
-
-pub spec fn times_together(draws: [List<Size>], first: Int, second: Int) -> Int {
-  draws.count(groups => groups.get(first) == groups.get(second))
-}
-
-// Whether each draw puts each unit in one of the groups.
-pub spec fn are_draws(draws: [List<Size>], units: Int, group_count: Int) -> Bool {
-  every groups in draws {
-    groups.size == units and every group in groups { group < group_count }
-  }
-}
 
 // Whether a tally is that of two units which share a group in at least `least` draws.
 pub spec fn is_true(tally: Tally, draws: [List<Size>], units: Int, least: Int) -> Bool {

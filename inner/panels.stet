@@ -4,7 +4,7 @@
 
 part proofs/panels
 
-import ./pairs { apart_or_together, draws_apart, group_in, times_together }
+import ./draws { apart_or_together, draws_apart, group_in, times_together }
 
 // The draws are cut into stretches, so many that such a pair is apart in under `order` draws of one
 // of them. Each stretch has a panel for each pattern of `order` bits, except 0. So each order has

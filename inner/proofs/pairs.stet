@@ -9,14 +9,6 @@ spec fn is_word(word: u64, draws: [List<Size>], unit: Int, block: Int, bit: Int)
   }
 }
 
-pub spec fn group_in(draws: [List<Size>], number: Int, unit: Int) -> u64 {
-  if 0 <= number < draws.size and 0 <= unit < draws[number].size {
-    u64(draws[number][unit])
-  } else {
-    0
-  }
-}
-
 spec fn is_row(row: [u64], draws: [List<Size>], unit: Int, blocks: Int, bits: Int) -> Bool {
   bits >= 1
     and row.size == blocks * bits
@@ -82,27 +74,6 @@ proof fn apart_only_grows(a: [u64], b: [u64], some_blocks: Int, blocks: Int, bit
   require some_blocks <= blocks
 
   claim lanes_apart(a, b, some_blocks, bits) <= lanes_apart(a, b, blocks, bits)
-}
-
-// The number of draws before `end` that put the two units apart.
-pub spec fn draws_apart(draws: [List<Size>], first: Int, second: Int, end: Int) -> Int {
-  if end <= 0 { return 0 }
-  draws_apart(draws, first, second, end - 1)
-    + Int(group_in(draws, end - 1, first) != group_in(draws, end - 1, second))
-}
-
-pub proof fn apart_or_together(draws: [List<Size>], first: Int, second: Int, end: Int) {
-  require end >= 0,
-    first >= 0,
-    second >= 0,
-    every groups in draws { first < groups.size and second < groups.size }
-  decreases end
-
-  claim draws_apart(draws, first, second, end)
-      + times_together(draws[..min(end, draws.size)], first, second)
-    == min(end, draws.size)
-
-  if end > 0 { apart_or_together(draws, first, second, end - 1) }
 }
 
 // Two groups' indexes differ exactly when one of their low bits does.
