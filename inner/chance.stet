@@ -87,7 +87,7 @@ pub fn joined_pairs(
   }
 
   least = pair_cutoff(draws.size, sizes, nearly_always, strata) else return []
-  order = panels.quickest_order(draws.size, draws.size - least, sizes, chance_if_independent(sizes))
+  order = panels.quickest_order(draws.size, least, sizes, chance_if_independent(sizes))
   pairs.together(draws, ids.size, sizes.size, least, order).map(tally => Pair {
     first: ids[tally.first],
     second: ids[tally.second],

@@ -1,11 +1,11 @@
 import random
 
-fn plain_together(draws: [List<Size>], units: Size, least: Size) -> List<Tally> {
+fn plain_together(draws: [List<Size>], units: Size, cutoff: Size) -> List<Tally> {
   var tallies = List<Tally>()
   for first in 0..units {
     for second in first + 1..units {
       count = draws.count(groups => groups[first] == groups[second])
-      if count >= least { tallies.push(Tally { first, second, count }) }
+      if count >= cutoff { tallies.push(Tally { first, second, count }) }
     }
   }
 
@@ -17,20 +17,20 @@ test "the counts are those of a plain loop, at every cutoff" {
   draw_count = each(0, 1, 63, 64, 65, 130)
   var rng = random.new(group_count * 1000 + draw_count)
   draws = List.filled_by(draw_count, _ => List.filled_by(6, _ => Size(rng.below(group_count))))
-  for least in 0..=draw_count {
-    expect together(draws, 6, group_count, least) == plain_together(draws, 6, least)
+  for cutoff in 0..=draw_count {
+    expect together(draws, 6, group_count, cutoff) == plain_together(draws, 6, cutoff)
   }
 }
 
 type GroupCount = Int where 2 <= it <= 40
 type DrawCount = Int where 0 <= it <= 130
-type MostApart = Int where 0 <= it <= 12
+type Slack = Int where 0 <= it <= 12
 
 test "panels of any order find the pairs of a plain loop, once each and in order" (
   order: Order,
   group_count: GroupCount,
   draw_count: DrawCount,
-  most: MostApart,
+  slack: Slack,
   seed: u64,
 ) {
   var rng = random.new(seed)
@@ -39,15 +39,15 @@ test "panels of any order find the pairs of a plain loop, once each and in order
   // Most units follow an earlier one in all but a few draws, on either side of the cutoff.
   for unit in 3..12 {
     leader = rng.below(unit)
-    apart = [0, most, most + 1][rng.below(3)]
+    apart = [0, slack, slack + 1][rng.below(3)]
     rng.shuffle(edit draws)
     for number in 0..draw_count {
       draws[number][unit] = (draws[number][leader] + Int(number < apart)) % group_count
     }
   }
 
-  least = max(draw_count - most, 0)
-  expect together(draws, 12, group_count, least, order) == plain_together(draws, 12, least)
+  cutoff = max(draw_count - slack, 0)
+  expect together(draws, 12, group_count, cutoff, order) == plain_together(draws, 12, cutoff)
 }
 
 test "groups that differ only in a high bit are different" {

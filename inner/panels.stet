@@ -17,14 +17,16 @@ pub spec fn are_together_in(draws: [List<Size>], panel: [Size], first: Int, seco
   }
 }
 
-// Returns the numbers of each panel's draws, for pairs that are apart in at most `most` of `draws`.
-pub fn of(draws: Size, most: Size, order: Order) -> List<List<Size>> {
-  claim are_panels(result, draws, most, order)
+// Returns the numbers of each panel's draws, for pairs that are together in `cutoff` draws or more.
+pub fn of(draws: Size, cutoff: Size, order: Order) -> List<List<Size>> {
+  require cutoff <= draws
+
+  claim are_panels(result, draws, cutoff, order)
   claim every panel in result {
     every number in panel { number < draws }
   }
 
-  stretches = most / order + 1
+  stretches = (draws - cutoff) / order + 1
   length = draws / stretches
 
   var panels = List<List<Size>>()
@@ -91,7 +93,7 @@ pub fn links(hashes: [u64]) -> List<Size> {
 
 // Returns the order that should find the pairs soonest, or none if counting them all is quicker, as
 // it is on a short roster. `chance` is that of two units sharing a group.
-pub fn quickest_order(draws: Size, most: Size, sizes: [Int], chance: F64) -> Order? {
+pub fn quickest_order(draws: Size, cutoff: Size, sizes: [Int], chance: F64) -> Order? {
   // The times are rough measurements, in nanoseconds for each unit.
   partners = F64(sizes.sum()) / 2.0
   count_time = F64(draws) * if sizes.size == 2 { 0.003 } else { 0.012 }
@@ -101,7 +103,7 @@ pub fn quickest_order(draws: Size, most: Size, sizes: [Int], chance: F64) -> Ord
     hash_time = 0.25 * F64(draws) * F64(1 << (order - 1))
     if hash_time > least_time { break }
 
-    time = hash_time + of(draws, most, order)
+    time = hash_time + of(draws, cutoff, order)
       .sum(panel => 10.0 + partners * chance.powi(panel.size) * (15.0 + count_time))
     if time < least_time {
       quickest = order

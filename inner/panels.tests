@@ -1,21 +1,21 @@
 test "whichever few draws put a pair apart, some panel has none of them" {
   order = each(1..=5)
-  most = each(0..=5)
-  panels = of(12, most, order)
+  cutoff = each(7..=12)
+  panels = of(12, cutoff, order)
   for apart in 0..u64(1) << 12 {
-    if apart.count_ones() > most { continue }
+    if 12 - apart.count_ones() < cutoff { continue }
     expect panels.any(panel => panel.all(number => (apart >> number) & 1 == 0))
   }
 }
 
 test "a panel has about half of its stretch, so few other pairs get through it" {
-  panels = of(1000, 100, 4)
+  panels = of(1000, 900, 4)
   expect panels.size == 26 * 15 and panels.all(panel => 16 <= panel.size <= 22)
 }
 
 test "panels are used on a long roster, unless they'd let most pairs through" {
-  expect quickest_order(1000, 100, [100_000, 100_000], 0.5) is not none
-  expect quickest_order(1000, 100, [24, 24], 0.5) is none
-  expect quickest_order(1000, 100, [180_000, 20_000], 0.82) is none
-  expect quickest_order(1000, 380, [100_000, 100_000], 0.5) is none
+  expect quickest_order(1000, 900, [100_000, 100_000], 0.5) is not none
+  expect quickest_order(1000, 900, [24, 24], 0.5) is none
+  expect quickest_order(1000, 900, [180_000, 20_000], 0.82) is none
+  expect quickest_order(1000, 620, [100_000, 100_000], 0.5) is none
 }

@@ -38,27 +38,26 @@ pub fn Rows.new(draws: [List<Size>], units: Size, group_count: Size) -> Rows {
   Rows { units, group_count, bits, blocks, words }
 }
 
-// Returns the number of draws in which two units share a group, or none if it's under `least`.
+// Returns the number of draws in which two units share a group, or none if it's under `cutoff`.
 pub inline fn Rows.count_together(
   self,
   draws: [List<Size>],
   first: Size,
   second: Size,
-  least: Size,
+  cutoff: Size,
 ) -> Size? {
-  proved require are_rows(self, draws) and first < second < @units and least <= draws.size
+  proved require are_rows(self, draws) and first < second < @units and cutoff <= draws.size
 
   claim match result {
-    some(count) => count == times_together(draws, first, second) and count >= least
-    none => times_together(draws, first, second) < least
+    some(count) => count == times_together(draws, first, second) and count >= cutoff
+    none => times_together(draws, first, second) < cutoff
   }
 
   width = @blocks * @bits
   a = @words[first * width..][..width]
   b = @words[second * width..][..width]
   proof rows_count_draws(draws, first, second, a, b, @blocks, @bits, @units, @group_count)
-  apart = try count_apart(a, b, @bits, draws.size - least)
-  draws.size - apart
+  count_shared(a, b, @bits, draws.size, cutoff)
 }
 
 // A unit's row has, for each block of 64 draws, a word for each bit of its groups' indexes.
@@ -82,16 +81,17 @@ fn word_of(draws: [List<Size>], unit: Size, block: Size, bit: Size) -> u64 {
   )
 }
 
-// Returns none if the count is over `most`, which for most pairs it is within a few blocks.
-inline fn count_apart(a: [u64], b: [u64], bits: Size, most: Size) -> Int? {
+// Returns the number of the draws in which two rows agree, or none if it's under `cutoff`. For most
+// pairs, that's plain within a few blocks.
+inline fn count_shared(a: [u64], b: [u64], bits: Size, draws: Size, cutoff: Size) -> Int? {
   require a.size == b.size, bits >= 1
-  proved require a.size % bits == 0
+  proved require a.size % bits == 0 and cutoff <= draws
 
   spec blocks = a.size / bits
 
   claim match result {
-    some(apart) => apart == lanes_apart(a, b, blocks, bits) and apart <= most
-    none => lanes_apart(a, b, blocks, bits) > most
+    some(count) => count == draws - lanes_apart(a, b, blocks, bits) and count >= cutoff
+    none => draws - lanes_apart(a, b, blocks, bits) < cutoff
   }
 
   var apart = 0
@@ -104,12 +104,13 @@ inline fn count_apart(a: [u64], b: [u64], bits: Size, most: Size) -> Int? {
       apart += (a[at] ^ b[at]).count_ones()
     }
 
-    return if apart <= most { apart } else { none }
+    return if apart <= draws - cutoff { draws - apart } else { none }
   }
 
   spec var block = 0
   for start in 0..a.size by bits {
-    invariant start == block * bits and apart == lanes_apart(a, b, block, bits) and apart <= most
+    invariant start == block * bits and apart == lanes_apart(a, b, block, bits)
+    invariant apart <= draws - cutoff
 
     var differing: u64 = 0
     for at in start..start + bits {
@@ -121,8 +122,8 @@ inline fn count_apart(a: [u64], b: [u64], bits: Size, most: Size) -> Int? {
     apart += differing.count_ones()
     spec block += 1
     proof apart_only_grows(a, b, block, blocks, bits)
-    if apart > most { return none }
+    if apart > draws - cutoff { return none }
   }
 
-  apart
+  draws - apart
 }

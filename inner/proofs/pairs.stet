@@ -5,11 +5,11 @@ part of pairs
 spec fn has_if_wanted(
   found: Set<Tally>,
   draws: [List<Size>],
-  least: Int,
+  cutoff: Int,
   first: Int,
   second: Int,
 ) -> Bool {
-  times_together(draws, first, second) < least
+  times_together(draws, first, second) < cutoff
     or any tally in found { tally.first == first and tally.second == second }
 }
 
@@ -18,13 +18,13 @@ spec fn has_linked(
   found: Set<Tally>,
   draws: [List<Size>],
   panel: [Size],
-  least: Int,
+  cutoff: Int,
   first: Int,
   end: Int,
 ) -> Bool {
   every second in first + 1..end {
     if are_together_in(draws, panel, first, second) {
-      has_if_wanted(found, draws, least, first, second)
+      has_if_wanted(found, draws, cutoff, first, second)
     }
   }
 }

@@ -7,8 +7,10 @@ spec fn is_picked(panel: [Size], start: Int, end: Int, pattern: u8) -> Bool {
 }
 
 // Whether there's a panel for each stretch and each pattern.
-pub spec fn are_panels(panels: [List<Size>], draws: Size, most: Size, order: Order) -> Bool {
-  stretches = most / order + 1
+pub spec fn are_panels(panels: [List<Size>], draws: Size, cutoff: Size, order: Order) -> Bool {
+  if cutoff > draws { return false }
+
+  stretches = (draws - cutoff) / order + 1
   length = draws / stretches
   every stretch in 0..stretches {
     every pattern in 1..1 << order {
@@ -144,22 +146,22 @@ proof fn often_apart(
   first: Int,
   second: Int,
   panels: [List<Size>],
-  most: Size,
+  cutoff: Size,
   order: Order,
   done: Int,
 ) {
   require draws.size <= Size.largest(),
-    are_panels(panels, draws.size, most, order),
-    0 <= done <= most / order + 1
+    are_panels(panels, draws.size, cutoff, order),
+    0 <= done <= (draws.size - cutoff) / order + 1
   require every panel in panels { not are_together_in(draws, panel, first, second) }
   decreases done
 
-  spec length = draws.size / (most / order + 1)
+  spec length = draws.size / ((draws.size - cutoff) / order + 1)
 
   claim draws_apart(draws, first, second, done * length) >= done * order
 
   if done > 0 {
-    often_apart(draws, first, second, panels, most, order, done - 1)
+    often_apart(draws, first, second, panels, cutoff, order, done - 1)
     start = (done - 1) * length
     end = done * length
     prove every pattern in 1..1 << order {
@@ -183,19 +185,19 @@ pub proof fn some_panel_keeps(
   first: Size,
   second: Size,
   panels: [List<Size>],
-  most: Size,
+  cutoff: Size,
   order: Order,
 ) {
-  require draws.size <= Size.largest(), are_panels(panels, draws.size, most, order)
+  require draws.size <= Size.largest(), are_panels(panels, draws.size, cutoff, order)
   require every groups in draws { first < groups.size and second < groups.size }
 
-  claim if times_together(draws, first, second) >= draws.size - most {
+  claim if times_together(draws, first, second) >= cutoff {
     any panel in panels { are_together_in(draws, panel, first, second) }
   }
 
   if every panel in panels { not are_together_in(draws, panel, first, second) } {
-    stretches = most / order + 1
-    often_apart(draws, first, second, panels, most, order, stretches)
+    stretches = (draws.size - cutoff) / order + 1
+    often_apart(draws, first, second, panels, cutoff, order, stretches)
     apart_or_together(draws, first, second, draws.size)
   }
 }

@@ -35,7 +35,7 @@ spec fn differing_lanes(a: [u64], b: [u64], start: Int, end: Int) -> u64 {
   differing_lanes(a, b, start, end - 1) | ((a.get(end - 1) else 0) ^ (b.get(end - 1) else 0))
 }
 
-// What `count_apart` has counted after this many blocks.
+// The lanes in which two rows differ, which `count_shared` has counted after this many blocks.
 spec fn lanes_apart(a: [u64], b: [u64], blocks: Int, bits: Int) -> Int {
   if blocks <= 0 { return 0 }
   start = (blocks - 1) * bits
