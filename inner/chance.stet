@@ -88,10 +88,10 @@ pub fn joined_pairs(
 
   least = pair_cutoff(draws.size, sizes, nearly_always, strata) else return []
   order = panels.quickest_order(draws.size, least, sizes, chance_if_independent(sizes))
-  pairs.together(draws, ids.size, sizes.size, least, order).map(tally => Pair {
-    first: ids[tally.first],
-    second: ids[tally.second],
-    share: F64(tally.count) / F64(draws.size),
+  pairs.together(draws, ids.size, sizes.size, least, order).map(pair => Pair {
+    first: ids[pair.first],
+    second: ids[pair.second],
+    share: F64(pair.count) / F64(draws.size),
   })
 }
 

@@ -7,13 +7,18 @@ import ./panels { Order, are_together_in }
 import ./rows { Rows, are_rows }
 
 // Two units, by their places in the roster, and the number of draws that put them together.
-pub data Tally { first: Size, second: Size, count: Size }
+pub data CountedPair { first: Size, second: Size, count: Size }
 
-// Whether a tally is that of two units which share a group in at least `cutoff` draws.
-pub spec fn is_true(tally: Tally, draws: [List<Size>], units: Int, cutoff: Int) -> Bool {
-  tally.first < tally.second < units
-    and tally.count == times_together(draws, tally.first, tally.second)
-    and tally.count >= cutoff
+// Whether these are two of the units, with their true count, and it's at least `cutoff`.
+pub spec fn reaches_cutoff(
+  pair: CountedPair,
+  draws: [List<Size>],
+  units: Int,
+  cutoff: Int,
+) -> Bool {
+  pair.first < pair.second < units
+    and pair.count == times_together(draws, pair.first, pair.second)
+    and pair.count >= cutoff
 }
 
 // Returns the pairs that share a group in at least `cutoff` draws, in the roster's order. With an
@@ -24,56 +29,61 @@ pub fn together(
   group_count: Size,
   cutoff: Size,
   order: Order? = none,
-) -> List<Tally> {
+) -> List<CountedPair> {
   require group_count >= 2, cutoff <= draws.size
   proved require are_draws(draws, units, group_count)
 
-  claim every tally in result { is_true(tally, draws, units, cutoff) }
+  claim every pair in result { reaches_cutoff(pair, draws, units, cutoff) }
   claim every first in 0..units { lists_partners(result, draws, cutoff, first, units) }
 
   rows = Rows(draws, units, group_count)
   if order is some(chosen) {
-    try_linked(rows, draws, cutoff, chosen)
+    search_by_panels(rows, draws, cutoff, chosen)
   } else {
-    try_all(rows, draws, cutoff)
+    search_every_pair(rows, draws, cutoff)
   }
 }
 
-simd fn try_all(rows: Rows, draws: [List<Size>], cutoff: Size) -> List<Tally> {
+simd fn search_every_pair(rows: Rows, draws: [List<Size>], cutoff: Size) -> List<CountedPair> {
   proved require are_rows(rows, draws) and cutoff <= draws.size
 
-  claim every tally in result { is_true(tally, draws, rows.units, cutoff) }
+  claim every pair in result { reaches_cutoff(pair, draws, rows.units, cutoff) }
   claim every first in 0..rows.units { lists_partners(result, draws, cutoff, first, rows.units) }
 
   units = rows.units
-  var tallies = List<Tally>()
+  var pairs = List<CountedPair>()
   for first in 0..units {
     for second in first + 1..units {
       // This unit's partners are listed as far as the search has come.
-      invariant lists_partners(tallies, draws, cutoff, first, second)
+      invariant lists_partners(pairs, draws, cutoff, first, second)
 
       if rows.count_together(draws, first, second, cutoff) is some(count) {
-        tallies.push(Tally { first, second, count })
+        pairs.push(CountedPair { first, second, count })
       }
     }
   }
 
-  tallies
+  pairs
 }
 
-fn try_linked(rows: Rows, draws: [List<Size>], cutoff: Size, order: Order) -> List<Tally> {
+fn search_by_panels(
+  rows: Rows,
+  draws: [List<Size>],
+  cutoff: Size,
+  order: Order,
+) -> List<CountedPair> {
   proved require are_rows(rows, draws) and cutoff <= draws.size
 
-  claim every tally in result { is_true(tally, draws, rows.units, cutoff) }
+  claim every pair in result { reaches_cutoff(pair, draws, rows.units, cutoff) }
   claim every first in 0..rows.units { lists_partners(result, draws, cutoff, first, rows.units) }
 
   units = rows.units
   all_panels = panels.of(draws.size, cutoff, order)
 
   // A pair can get through several panels.
-  var found = Set<Tally>()
+  var found = Set<CountedPair>()
   for done, panel in all_panels {
-    invariant every tally in found { is_true(tally, draws, units, cutoff) }
+    invariant every pair in found { reaches_cutoff(pair, draws, units, cutoff) }
     invariant every earlier in 0..done {
       every first in 0..units {
         has_linked(found, draws, all_panels[earlier], cutoff, first, units)
@@ -84,16 +94,16 @@ fn try_linked(rows: Rows, draws: [List<Size>], cutoff: Size, order: Order) -> Li
     keys = panels.keys(draws, panel, units)
     next = panels.links(keys)
     for first in 0..units {
-      invariant every tally in found { is_true(tally, draws, units, cutoff) }
-      invariant every tally in before { found.has(tally) }
+      invariant every pair in found { reaches_cutoff(pair, draws, units, cutoff) }
+      invariant every pair in before { found.has(pair) }
       invariant every earlier in 0..first {
         has_linked(found, draws, panel, cutoff, earlier, units)
       }
 
       var second = next[first]
       while second < units {
-        invariant every tally in found { is_true(tally, draws, units, cutoff) }
-        invariant every tally in before { found.has(tally) }
+        invariant every pair in found { reaches_cutoff(pair, draws, units, cutoff) }
+        invariant every pair in before { found.has(pair) }
         invariant every earlier in 0..first {
           has_linked(found, draws, panel, cutoff, earlier, units)
         }
@@ -104,7 +114,7 @@ fn try_linked(rows: Rows, draws: [List<Size>], cutoff: Size, order: Order) -> Li
         decreases units - second
 
         if rows.count_together(draws, first, second, cutoff) is some(count) {
-          found.add(Tally { first, second, count })
+          found.add(CountedPair { first, second, count })
         }
 
         second = next[second]
@@ -119,12 +129,12 @@ fn try_linked(rows: Rows, draws: [List<Size>], cutoff: Size, order: Order) -> Li
     panels.some_panel_keeps(draws, first, second, all_panels, cutoff, order)
   }
 
-  found.keys().sorted_by(tally => (tally.first, tally.second))
+  found.keys().sorted_by(pair => (pair.first, pair.second))
 }
 
-// Whether `tallies` pairs `first` with each later unit before `end` that it's with `cutoff` times.
+// Whether `pairs` pairs `first` with each later unit before `end` that it's with `cutoff` times.
 pub spec fn lists_partners(
-  tallies: [Tally],
+  pairs: [CountedPair],
   draws: [List<Size>],
   cutoff: Int,
   first: Int,
@@ -132,7 +142,7 @@ pub spec fn lists_partners(
 ) -> Bool {
   every second in first + 1..end {
     if times_together(draws, first, second) >= cutoff {
-      any tally in tallies { tally.first == first and tally.second == second }
+      any pair in pairs { pair.first == first and pair.second == second }
     }
   }
 }

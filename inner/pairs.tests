@@ -1,15 +1,15 @@
 import random
 
-fn plain_together(draws: [List<Size>], units: Size, cutoff: Size) -> List<Tally> {
-  var tallies = List<Tally>()
+fn plain_together(draws: [List<Size>], units: Size, cutoff: Size) -> List<CountedPair> {
+  var pairs = List<CountedPair>()
   for first in 0..units {
     for second in first + 1..units {
       count = draws.count(groups => groups[first] == groups[second])
-      if count >= cutoff { tallies.push(Tally { first, second, count }) }
+      if count >= cutoff { pairs.push(CountedPair { first, second, count }) }
     }
   }
 
-  tallies
+  pairs
 }
 
 test "the counts are those of a plain loop, at every cutoff" {
@@ -51,5 +51,5 @@ test "panels of any order find the pairs of a plain loop, once each and in order
 }
 
 test "groups that differ only in a high bit are different" {
-  expect together([[0, 256, 256]], 3, 257, 1) == [Tally { first: 1, second: 2, count: 1 }]
+  expect together([[0, 256, 256]], 3, 257, 1) == [CountedPair { first: 1, second: 2, count: 1 }]
 }

@@ -3,19 +3,19 @@
 part of pairs
 
 spec fn has_if_wanted(
-  found: Set<Tally>,
+  found: Set<CountedPair>,
   draws: [List<Size>],
   cutoff: Int,
   first: Int,
   second: Int,
 ) -> Bool {
   times_together(draws, first, second) < cutoff
-    or any tally in found { tally.first == first and tally.second == second }
+    or any pair in found { pair.first == first and pair.second == second }
 }
 
 // Whether `found` has `first`'s partners before `end`, of those that this panel keeps with it.
 spec fn has_linked(
-  found: Set<Tally>,
+  found: Set<CountedPair>,
   draws: [List<Size>],
   panel: [Size],
   cutoff: Int,
