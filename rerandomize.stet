@@ -5,11 +5,13 @@ pub module
 
 import ./inner/blanks
 import ./inner/chance
+import ./inner/cutoffs
 import ./inner/dealer { Dealer, has_sizes }
 import ./inner/limits
 import ./inner/problem
 import ./inner/roster as rosters
 import ./inner/search
+import ./inner/splits
 import ./inner/strata as stratifying { has_shares }
 import ./inner/tiers as tiering
 
@@ -21,7 +23,7 @@ pub type SetAside = tiering.SetAside
 pub type Reason = tiering.Reason
 pub type StratumCounts = stratifying.StratumCounts
 pub type Limit = limits.Limit
-pub type NearlyAlways = chance.NearlyAlways
+pub type NearlyAlways = cutoffs.NearlyAlways
 pub type Pair = chance.Pair
 pub type Warning = chance.Warning
 pub type Problem = problem.Problem
@@ -161,7 +163,7 @@ pub fn Design.compare(self, seed: u64, comparing: Comparing = Comparing {}) -> C
     or (result.draws.size < comparing.draws and result.tried == comparing.budget)
 
   // The pairs are exactly those that reach the cutoff.
-  claim match chance.pair_cutoff(
+  claim match cutoffs.pair_cutoff(
     result.draws.size,
     @sizes(),
     comparing.nearly_always,
@@ -181,7 +183,7 @@ pub fn Design.compare(self, seed: u64, comparing: Comparing = Comparing {}) -> C
     chance.misses_no_unit(result.warnings, result.draws, @ids, group, result.draws.size)
   }) or result.warnings.has(:too_few_comparisons(result.draws.size))
 
-  claim chance.count_splits(result.draws, result.draws.size) >= comparing.least_distinct
+  claim splits.count_splits(result.draws, result.draws.size) >= comparing.least_distinct
     or not result.warnings.is_empty()
 
   // With no warning, every unit could have had any group. Groups of one size count together, since
@@ -206,7 +208,7 @@ pub fn Design.compare(self, seed: u64, comparing: Comparing = Comparing {}) -> C
   together = chance.joined_pairs(draws, @ids, @sizes(), comparing.nearly_always, strata)
 
   var warnings = @tier_warnings()
-  can_judge = chance.can_judge(
+  can_judge = cutoffs.can_judge(
     draws.size,
     @sizes(),
     comparing.nearly_always,
@@ -217,12 +219,12 @@ pub fn Design.compare(self, seed: u64, comparing: Comparing = Comparing {}) -> C
     warnings.push(:too_few_comparisons(draws.size))
   }
 
-  if chance.few_splits(draws, @sizes().size, comparing.least_distinct) is some(distinct) {
+  if splits.few_splits(draws, @sizes().size, comparing.least_distinct) is some(distinct) {
     warnings.push(:few_assignments(distinct))
   }
 
   // Either of those two warnings covers a shortage of splits.
-  prove chance.count_splits(draws, draws.size) >= comparing.least_distinct
+  prove splits.count_splits(draws, draws.size) >= comparing.least_distinct
     or not warnings.is_empty()
 
   if not together.is_empty() { warnings.push(:joined_pairs(together.size)) }

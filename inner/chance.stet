@@ -2,15 +2,12 @@
 
 part proofs/chance
 
+import ./cutoffs {
+  NearlyAlways, chance_if_independent, group_cutoffs, pair_cutoff, shut_out_cutoff,
+}
 import ./draws { are_draws, times_together }
 import ./pairs
 import ./panels
-
-// With no limits at all, luck alone raises each kind of alarm at most this often.
-const false_alarm_rate = 0.01
-
-// The share of draws that counts as nearly always.
-pub type NearlyAlways = F64 where 0.5 < it <= 1.0
 
 // Two units' ids, and the share of the comparison draws that put them in the same group.
 pub data Pair { first: Text, second: Text, share: F64 }
@@ -229,177 +226,4 @@ pub fn shut_out_units(
   }
 
   warnings
-}
-
-// Whether two draws put the same units together, whichever group each set of units gets.
-pub spec fn is_same_split(a: [Size], b: [Size]) -> Bool {
-  a.size == b.size and every first in 0..a.size {
-    every second in 0..a.size { (a[first] == a[second]) == (b[first] == b[second]) }
-  }
-}
-
-// The number of different splits in the first `end` draws.
-pub spec fn count_splits(draws: [List<Size>], end: Int) -> Int {
-  if not (0 < end <= draws.size) { return 0 }
-  count_splits(draws, end - 1)
-    + Int(every earlier in 0..end - 1 { not is_same_split(draws[earlier], draws[end - 1]) })
-}
-
-// Returns the number of different splits, if it's under `least` and the draws keep repeating them.
-// A short sample of a large set has few splits too, but no repeats.
-pub fn few_splits(draws: [List<Size>], group_count: Size, least: Size) -> Int? {
-  proved require every groups in draws {
-    every group in groups { group < group_count }
-  }
-
-  spec distinct = count_splits(draws, draws.size)
-
-  claim result == if 0 < distinct < least and distinct <= draws.size / 2 { distinct } else { none }
-
-  var seen = Set<List<Size>>()
-  for number, groups in draws {
-    invariant seen.size == count_splits(draws, number) and (number == 0 or seen.size < least)
-
-    // `seen` has the split of each draw so far, and no others.
-    invariant every split in seen {
-      any earlier in 0..number { names_first_members(split, draws[earlier]) }
-    }
-
-    invariant every earlier in 0..number {
-      any split in seen { names_first_members(split, draws[earlier]) }
-    }
-
-    split = first_members(groups, group_count)
-
-    // So it already has this one exactly if an earlier draw is the same split.
-    prove every earlier in 0..number {
-      every other in seen {
-        if names_first_members(other, draws[earlier]) {
-          (other == split) == is_same_split(draws[earlier], groups)
-        }
-      }
-    } by {
-      one_name_for_each_split(other, draws[earlier], split, groups)
-    }
-
-    seen.add(split)
-    if seen.size >= least { return none }
-  }
-
-  if 0 < seen.size <= draws.size / 2 { seen.size } else { none }
-}
-
-// Returns, for each unit, the first unit in its group. Swapping groups doesn't change that.
-fn first_members(groups: [Size], group_count: Size) -> List<Size> {
-  proved require every group in groups { group < group_count }
-
-  claim names_first_members(result, groups)
-
-  var firsts = List.filled(group_count, Size(0))
-  for unit, group in reverse groups {
-    // Each group that's been met has the earliest of its units so far.
-    invariant firsts.size == group_count and every later in unit..groups.size {
-      unit <= firsts[groups[later]] <= later and groups[firsts[groups[later]]] == groups[later]
-    }
-
-    firsts[group] = unit
-  }
-
-  groups.map(group => firsts[group])
-}
-
-// Whether this many draws are enough for each of the other warnings to be possible.
-pub fn can_judge(
-  draws: Size,
-  sizes: [Int],
-  nearly_always: NearlyAlways,
-  least_distinct: Size,
-  strata: Size = 0,
-) -> Bool {
-  claim if result { draws > 0 and draws / 2 >= least_distinct }
-
-  draws / 2 >= least_distinct
-    and pair_cutoff(draws, sizes, nearly_always, strata) is not none
-    and group_cutoffs(draws, sizes, nearly_always).all(least => least is not none)
-    and Set.of(sizes).all(size => shut_out_cutoff(draws, sizes, size, nearly_always) is not none)
-}
-
-pub fn group_cutoffs(draws: Size, sizes: [Int], nearly_always: NearlyAlways) -> List<Size?> {
-  units = F64(sizes.sum())
-  sizes.map(size => cutoff(draws, F64(size) / units, units * F64(sizes.size), nearly_always))
-}
-
-// Returns the fewest draws in which a unit has to miss the groups of this size.
-pub fn shut_out_cutoff(draws: Size, sizes: [Int], size: Int, nearly_always: NearlyAlways) -> Size? {
-  claim if result is some(least) { least <= draws }
-
-  units = F64(sizes.sum())
-  elsewhere = F64(sizes.filter(other => other != size).sum())
-  cutoff(draws, elsewhere / units, units * F64(Set.of(sizes).size), nearly_always)
-}
-
-pub fn pair_cutoff(
-  draws: Size,
-  sizes: [Int],
-  nearly_always: NearlyAlways,
-  strata: Size = 0,
-) -> Size? {
-  all_pairs = pair_count(sizes.sum())
-  chance = if strata <= 1 {
-    sizes.sum(size => pair_count(size)) / all_pairs
-  } else {
-    // A pair's chance depends on its strata, but is never more than if its units chose their groups
-    // independently, since one stratum's rounding up never makes another's likelier.
-    chance_if_independent(sizes)
-  }
-
-  cutoff(draws, chance, all_pairs, nearly_always)
-}
-
-// The chance that two units share a group, if each chooses its own independently.
-fn chance_if_independent(sizes: [Int]) -> F64 {
-  sizes.sum(size => F64(size) * F64(size)) / F64(sizes.sum()).powi(2)
-}
-
-fn pair_count(units: Int) -> F64 { F64(units) * F64(units - 1) / 2.0 }
-
-// Returns the fewest draws that count as nearly always, for an event that would have this `chance`
-// with no limits. The count also has to be too high for any of `events` such events to reach by
-// luck, or sizes of 95 and 5 would be reported for thousands of pairs. It's none if no count is.
-fn cutoff(draws: Size, chance: F64, events: F64, nearly_always: NearlyAlways) -> Size? {
-  claim if result is some(least) {
-    draws / 2 < least <= draws
-      and F64(least) / F64(draws) >= nearly_always
-      and is_beyond_luck(least, draws, chance, events)
-  }
-
-  claim every count in draws / 2 + 1..(result else draws + 1) {
-    F64(count) / F64(draws) < nearly_always or not is_beyond_luck(count, draws, chance, events)
-  }
-
-  // Nearly always is more than half the time.
-  for count in draws / 2 + 1..=draws {
-    if F64(count) / F64(draws) >= nearly_always and is_beyond_luck(count, draws, chance, events) {
-      return count
-    }
-  }
-
-  none
-}
-
-fn is_beyond_luck(count: Size, draws: Size, chance: F64, events: F64) -> Bool {
-  share = F64(count) / F64(draws)
-
-  // This is Chernoff's bound on the tail of a binomial distribution.
-  share > chance and events * (-F64(draws) * divergence(share, chance)).exp() <= false_alarm_rate
-}
-
-// The Kullback-Leibler divergence between two coins.
-fn divergence(share: F64, chance: F64) -> F64 {
-  heads = share * (share / chance).ln()
-  if share == 1.0 {
-    heads
-  } else {
-    heads + (1.0 - share) * ((1.0 - share) / (1.0 - chance)).ln()
-  }
 }

@@ -1,4 +1,4 @@
-// Lemmas for finding the fixed units, and for counting the different splits.
+// Lemmas for finding the fixed units.
 
 part of chance
 
@@ -30,20 +30,4 @@ pub proof fn in_one_of_two(draws: [List<Size>], sizes: [Int], units: Int, unit: 
   if draws.size > 0 {
     in_one_of_two(draws[..draws.size - 1], sizes, units, unit, group)
   }
-}
-
-// Whether `firsts` has, for each unit, the first unit in its group.
-spec fn names_first_members(firsts: [Size], groups: [Size]) -> Bool {
-  firsts.size == groups.size and every unit in 0..groups.size {
-    firsts[unit] <= unit
-      and groups[firsts[unit]] == groups[unit]
-      and every earlier in 0..firsts[unit] { groups[earlier] != groups[unit] }
-  }
-}
-
-// Two draws have the same first members exactly when they're the same split.
-proof fn one_name_for_each_split(a_firsts: [Size], a: [Size], b_firsts: [Size], b: [Size]) {
-  require names_first_members(a_firsts, a), names_first_members(b_firsts, b)
-
-  claim (a_firsts == b_firsts) == is_same_split(a, b)
 }

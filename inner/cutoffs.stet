@@ -1,0 +1,103 @@
+// Works out how many of the comparison draws count as nearly always.
+
+// With no limits at all, luck alone raises each kind of alarm at most this often.
+const false_alarm_rate = 0.01
+
+// The share of draws that counts as nearly always.
+pub type NearlyAlways = F64 where 0.5 < it <= 1.0
+
+// Whether this many draws are enough for each of the other warnings to be possible.
+pub fn can_judge(
+  draws: Size,
+  sizes: [Int],
+  nearly_always: NearlyAlways,
+  least_distinct: Size,
+  strata: Size = 0,
+) -> Bool {
+  claim if result { draws > 0 and draws / 2 >= least_distinct }
+
+  draws / 2 >= least_distinct
+    and pair_cutoff(draws, sizes, nearly_always, strata) is not none
+    and group_cutoffs(draws, sizes, nearly_always).all(least => least is not none)
+    and Set.of(sizes).all(size => shut_out_cutoff(draws, sizes, size, nearly_always) is not none)
+}
+
+pub fn pair_cutoff(
+  draws: Size,
+  sizes: [Int],
+  nearly_always: NearlyAlways,
+  strata: Size = 0,
+) -> Size? {
+  all_pairs = pair_count(sizes.sum())
+  chance = if strata <= 1 {
+    sizes.sum(size => pair_count(size)) / all_pairs
+  } else {
+    // A pair's chance depends on its strata, but is never more than if its units chose their groups
+    // independently, since one stratum's rounding up never makes another's likelier.
+    chance_if_independent(sizes)
+  }
+
+  cutoff(draws, chance, all_pairs, nearly_always)
+}
+
+pub fn group_cutoffs(draws: Size, sizes: [Int], nearly_always: NearlyAlways) -> List<Size?> {
+  units = F64(sizes.sum())
+  sizes.map(size => cutoff(draws, F64(size) / units, units * F64(sizes.size), nearly_always))
+}
+
+// Returns the fewest draws in which a unit has to miss the groups of this size.
+pub fn shut_out_cutoff(draws: Size, sizes: [Int], size: Int, nearly_always: NearlyAlways) -> Size? {
+  claim if result is some(least) { least <= draws }
+
+  units = F64(sizes.sum())
+  elsewhere = F64(sizes.filter(other => other != size).sum())
+  cutoff(draws, elsewhere / units, units * F64(Set.of(sizes).size), nearly_always)
+}
+
+// The chance that two units share a group, if each chooses its own independently.
+pub fn chance_if_independent(sizes: [Int]) -> F64 {
+  sizes.sum(size => F64(size) * F64(size)) / F64(sizes.sum()).powi(2)
+}
+
+fn pair_count(units: Int) -> F64 { F64(units) * F64(units - 1) / 2.0 }
+
+// Returns the fewest draws that count as nearly always, for an event that would have this `chance`
+// with no limits. The count also has to be too high for any of `events` such events to reach by
+// luck, or sizes of 95 and 5 would be reported for thousands of pairs. It's none if no count is.
+fn cutoff(draws: Size, chance: F64, events: F64, nearly_always: NearlyAlways) -> Size? {
+  claim if result is some(least) {
+    draws / 2 < least <= draws
+      and F64(least) / F64(draws) >= nearly_always
+      and is_beyond_luck(least, draws, chance, events)
+  }
+
+  claim every count in draws / 2 + 1..(result else draws + 1) {
+    F64(count) / F64(draws) < nearly_always or not is_beyond_luck(count, draws, chance, events)
+  }
+
+  // Nearly always is more than half the time.
+  for count in draws / 2 + 1..=draws {
+    if F64(count) / F64(draws) >= nearly_always and is_beyond_luck(count, draws, chance, events) {
+      return count
+    }
+  }
+
+  none
+}
+
+fn is_beyond_luck(count: Size, draws: Size, chance: F64, events: F64) -> Bool {
+  share = F64(count) / F64(draws)
+
+  // This is Chernoff's bound on the tail of a binomial distribution.
+  share > chance and events * (-F64(draws) * divergence(share, chance)).exp() <= false_alarm_rate
+}
+
+// The Kullback-Leibler divergence between two coins.
+fn divergence(share: F64, chance: F64) -> F64 {
+  heads = share * (share / chance).ln()
+  if share == 1.0 {
+    heads
+  } else {
+    heads + (1.0 - share) * ((1.0 - share) / (1.0 - chance)).ln()
+  }
+}
