@@ -8,6 +8,7 @@ import ./inner/chance
 import ./inner/cutoffs
 import ./inner/dealer { Dealer, has_sizes }
 import ./inner/limits
+import ./inner/pairs
 import ./inner/problem
 import ./inner/roster as rosters
 import ./inner/search
@@ -24,7 +25,7 @@ pub type Reason = tiering.Reason
 pub type StratumCounts = stratifying.StratumCounts
 pub type Limit = limits.Limit
 pub type NearlyAlways = cutoffs.NearlyAlways
-pub type Pair = chance.Pair
+pub type Pair = pairs.Pair
 pub type Warning = chance.Warning
 pub type Problem = problem.Problem
 pub type Mismatch = problem.Mismatch
@@ -169,13 +170,13 @@ pub fn Design.compare(self, seed: u64, comparing: Comparing = Comparing {}) -> C
     comparing.nearly_always,
     @dealer.strata.size,
   ) {
-    some(least) => chance.misses_no_pair(result.together, result.draws, @ids, least)
-      and every pair in result.together { chance.is_real_pair(pair, result.draws, @ids, least) }
+    some(least) => pairs.misses_no_pair(result.together, result.draws, @ids, least)
+      and every pair in result.together { pairs.is_real_pair(pair, result.draws, @ids, least) }
     none => result.together.is_empty()
   }
 
   // Whatever the cutoff is, two units that were never apart can't go unmentioned.
-  claim chance.misses_no_pair(result.together, result.draws, @ids, result.draws.size)
+  claim pairs.misses_no_pair(result.together, result.draws, @ids, result.draws.size)
     or result.warnings.has(:too_few_comparisons(result.draws.size))
 
   // Nor can a unit that never changed groups, or a shortage of different splits.
@@ -205,7 +206,7 @@ pub fn Design.compare(self, seed: u64, comparing: Comparing = Comparing {}) -> C
   search.Sample { draws, tried } =
     search.sample(@dealer, @limits, seed, comparing.draws, comparing.budget)
   strata = @dealer.strata.size
-  together = chance.joined_pairs(draws, @ids, @sizes(), comparing.nearly_always, strata)
+  together = pairs.joined_pairs(draws, @ids, @sizes(), comparing.nearly_always, strata)
 
   var warnings = @tier_warnings()
   can_judge = cutoffs.can_judge(

@@ -2,15 +2,8 @@
 
 part proofs/chance
 
-import ./cutoffs {
-  NearlyAlways, chance_if_independent, group_cutoffs, pair_cutoff, shut_out_cutoff,
-}
-import ./draws { are_draws, times_together }
-import ./pairs
-import ./panels
-
-// Two units' ids, and the share of the comparison draws that put them in the same group.
-pub data Pair { first: Text, second: Text, share: F64 }
+import ./cutoffs { NearlyAlways, group_cutoffs, shut_out_cutoff }
+import ./draws { are_draws }
 
 pub type Warning =
   | joined_pairs(count: Int)
@@ -42,55 +35,6 @@ pub Warning is Shown {
 }
 
 fn percent(share: F64) -> Text { "{(100.0 * share).to_fixed(1)}%" }
-
-// Whether `found` has every pair that shares a group in at least `least` draws.
-pub spec fn misses_no_pair(found: [Pair], draws: [List<Size>], ids: [Text], least: Int) -> Bool {
-  every first in 0..ids.size {
-    every second in first + 1..ids.size {
-      if times_together(draws, first, second) >= least {
-        any pair in found { pair.first == ids[first] and pair.second == ids[second] }
-      }
-    }
-  }
-}
-
-// Whether two units have this pair's ids and its share, and are together in at least `least` draws.
-pub spec fn is_real_pair(pair: Pair, draws: [List<Size>], ids: [Text], least: Int) -> Bool {
-  any first in 0..ids.size {
-    any second in first + 1..ids.size {
-      pair.first == ids[first]
-        and pair.second == ids[second]
-        and times_together(draws, first, second) >= least
-        and identical(pair.share, F64(times_together(draws, first, second)) / F64(draws.size))
-    }
-  }
-}
-
-// Returns the pairs that nearly always land together, more often than the group sizes and the
-// strata explain.
-pub fn joined_pairs(
-  draws: [List<Size>],
-  ids: [Text],
-  sizes: [Int],
-  nearly_always: NearlyAlways,
-  strata: Size = 0,
-) -> List<Pair> {
-  proved require are_draws(draws, ids.size, sizes.size)
-
-  claim match pair_cutoff(draws.size, sizes, nearly_always, strata) {
-    some(least) => misses_no_pair(result, draws, ids, least)
-      and every pair in result { is_real_pair(pair, draws, ids, least) }
-    none => result.is_empty()
-  }
-
-  least = pair_cutoff(draws.size, sizes, nearly_always, strata) else return []
-  order = panels.quickest_order(draws.size, least, sizes, chance_if_independent(sizes))
-  pairs.together(draws, ids.size, sizes.size, least, order).map(pair => Pair {
-    first: ids[pair.first],
-    second: ids[pair.second],
-    share: F64(pair.count) / F64(draws.size),
-  })
-}
 
 pub spec fn times_in(draws: [List<Size>], unit: Int, group: Int) -> Int {
   draws.count(groups => groups.get(unit) is some(each) and each == group)

@@ -1,17 +1,3 @@
-test "with uneven sizes, a pair is reported as soon as luck can't explain it" {
-  apart = each(52, 53)
-  draws = List.filled_by(1000, number => {
-    var groups = List.filled(100, Size(0))
-    for place in 0..4 { groups[2 + (number + place) % 98] = 1 }
-    groups[if number < apart { 0 } else { 2 + (number + 4) % 98 }] = 1
-    groups
-  })
-
-  found = joined_pairs(draws, List.filled_by(100, unit => "u{unit}"), [95, 5], 0.9)
-  expect found.filter(pair => pair.first == "u0")
-    == if apart == 52 { [Pair { first: "u0", second: "u1", share: 0.948 }] } else { [] }
-}
-
 test "a unit is fixed from exactly the share that's asked for, wherever its misses come" {
   misses = each(20, 21)
   first_miss = each(0, 90, 179)

@@ -1,21 +1,110 @@
-// Finds the pairs of units that nearly always share a group.
+// Finds the pairs of units that nearly always share a group. It either counts every pair's draws,
+// or counts just the pairs that get through some panel, whichever should be quicker.
 
 part proofs/pairs
 
+import ./cutoffs { NearlyAlways, chance_if_independent, pair_cutoff }
 import ./draws { are_draws, times_together }
 import ./panels { Order, are_together_in }
 import ./rows { Rows, are_rows }
 
+// Two units' ids, and the share of the comparison draws that put them in the same group.
+pub data Pair { first: Text, second: Text, share: F64 }
+
+// Whether `found` has every pair that shares a group in at cutoff `cutoff` draws.
+pub spec fn misses_no_pair(found: [Pair], draws: [List<Size>], ids: [Text], cutoff: Int) -> Bool {
+  every first in 0..ids.size {
+    every second in first + 1..ids.size {
+      if times_together(draws, first, second) >= cutoff {
+        any pair in found { pair.first == ids[first] and pair.second == ids[second] }
+      }
+    }
+  }
+}
+
+// Whether two units have this pair's ids and its share, and are together in at cutoff `cutoff`
+// draws.
+pub spec fn is_real_pair(pair: Pair, draws: [List<Size>], ids: [Text], cutoff: Int) -> Bool {
+  any first in 0..ids.size {
+    any second in first + 1..ids.size {
+      pair.first == ids[first]
+        and pair.second == ids[second]
+        and times_together(draws, first, second) >= cutoff
+        and identical(pair.share, F64(times_together(draws, first, second)) / F64(draws.size))
+    }
+  }
+}
+
+// Returns the pairs that nearly always land together, more often than the group sizes and the
+// strata explain.
+pub fn joined_pairs(
+  draws: [List<Size>],
+  ids: [Text],
+  sizes: [Int],
+  nearly_always: NearlyAlways,
+  strata: Size = 0,
+) -> List<Pair> {
+  proved require are_draws(draws, ids.size, sizes.size)
+
+  claim match pair_cutoff(draws.size, sizes, nearly_always, strata) {
+    some(cutoff) => misses_no_pair(result, draws, ids, cutoff)
+      and every pair in result { is_real_pair(pair, draws, ids, cutoff) }
+    none => result.is_empty()
+  }
+
+  cutoff = pair_cutoff(draws.size, sizes, nearly_always, strata) else return []
+  order = quickest_order(draws.size, cutoff, sizes)
+  together(draws, ids.size, sizes.size, cutoff, order).map(pair => Pair {
+    first: ids[pair.first],
+    second: ids[pair.second],
+    share: F64(pair.count) / F64(draws.size),
+  })
+}
+
+// Rough times in nanoseconds. They only choose between searches that give the same answer.
+// To count one draw for one pair, with two groups or with more:
+const two_group_count_time = 0.003
+const many_group_count_time = 0.012
+
+// To add one draw to one unit's key:
+const key_time = 0.25
+
+// To link one unit in one panel:
+const link_time = 10.0
+
+// To follow a link to another unit's row:
+const follow_time = 15.0
+
+// Returns the order of panels that should find the pairs soonest, or none if counting every pair is
+// quicker, as it is on a short roster.
+fn quickest_order(draws: Size, cutoff: Size, sizes: [Int]) -> Order? {
+  // The totals are for each unit, whose partners are the units after it.
+  partners = F64(sizes.sum()) / 2.0
+  chance = chance_if_independent(sizes)
+  count_time = F64(draws)
+    * if sizes.size == 2 { two_group_count_time } else { many_group_count_time }
+  var quickest: Order? = none, least_time = partners * count_time
+  for order in 1..=8 {
+    // A draw is in half of its stretch's panels.
+    hash_time = key_time * F64(draws) * F64(1 << (order - 1))
+    if hash_time > least_time { break }
+
+    time = hash_time + panels.of(draws, cutoff, order)
+      .sum(panel => link_time + partners * chance.powi(panel.size) * (follow_time + count_time))
+    if time < least_time {
+      quickest = order
+      least_time = time
+    }
+  }
+
+  quickest
+}
+
 // Two units, by their places in the roster, and the number of draws that put them together.
-pub data CountedPair { first: Size, second: Size, count: Size }
+data CountedPair { first: Size, second: Size, count: Size }
 
 // Whether these are two of the units, with their true count, and it's at least `cutoff`.
-pub spec fn reaches_cutoff(
-  pair: CountedPair,
-  draws: [List<Size>],
-  units: Int,
-  cutoff: Int,
-) -> Bool {
+spec fn reaches_cutoff(pair: CountedPair, draws: [List<Size>], units: Int, cutoff: Int) -> Bool {
   pair.first < pair.second < units
     and pair.count == times_together(draws, pair.first, pair.second)
     and pair.count >= cutoff
@@ -23,12 +112,12 @@ pub spec fn reaches_cutoff(
 
 // Returns the pairs that share a group in at least `cutoff` draws, in the roster's order. With an
 // `order`, it counts only the pairs that get through its panels, which gives the same answer.
-pub fn together(
+fn together(
   draws: [List<Size>],
   units: Size,
   group_count: Size,
   cutoff: Size,
-  order: Order? = none,
+  order: Order?,
 ) -> List<CountedPair> {
   require group_count >= 2, cutoff <= draws.size
   proved require are_draws(draws, units, group_count)
@@ -132,8 +221,8 @@ fn search_by_panels(
   found.keys().sorted_by(pair => (pair.first, pair.second))
 }
 
-// Whether `pairs` pairs `first` with each later unit before `end` that it's with `cutoff` times.
-pub spec fn lists_partners(
+// Whether `pairs` lists `first` with each later unit before `end` that it's with `cutoff` times.
+spec fn lists_partners(
   pairs: [CountedPair],
   draws: [List<Size>],
   cutoff: Int,

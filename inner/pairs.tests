@@ -18,7 +18,7 @@ test "the counts are those of a plain loop, at every cutoff" {
   var rng = random.new(group_count * 1000 + draw_count)
   draws = List.filled_by(draw_count, _ => List.filled_by(6, _ => Size(rng.below(group_count))))
   for cutoff in 0..=draw_count {
-    expect together(draws, 6, group_count, cutoff) == plain_together(draws, 6, cutoff)
+    expect together(draws, 6, group_count, cutoff, none) == plain_together(draws, 6, cutoff)
   }
 }
 
@@ -51,5 +51,27 @@ test "panels of any order find the pairs of a plain loop, once each and in order
 }
 
 test "groups that differ only in a high bit are different" {
-  expect together([[0, 256, 256]], 3, 257, 1) == [CountedPair { first: 1, second: 2, count: 1 }]
+  expect together([[0, 256, 256]], 3, 257, 1, none)
+    == [CountedPair { first: 1, second: 2, count: 1 }]
+}
+
+test "panels are used on a long roster, unless they'd let most pairs through" {
+  expect quickest_order(1000, 900, [100_000, 100_000]) is not none
+  expect quickest_order(1000, 900, [24, 24]) is none
+  expect quickest_order(1000, 900, [180_000, 20_000]) is none
+  expect quickest_order(1000, 620, [100_000, 100_000]) is none
+}
+
+test "with uneven sizes, a pair is reported as soon as luck can't explain it" {
+  apart = each(52, 53)
+  draws = List.filled_by(1000, number => {
+    var groups = List.filled(100, Size(0))
+    for place in 0..4 { groups[2 + (number + place) % 98] = 1 }
+    groups[if number < apart { 0 } else { 2 + (number + 4) % 98 }] = 1
+    groups
+  })
+
+  found = joined_pairs(draws, List.filled_by(100, unit => "u{unit}"), [95, 5], 0.9)
+  expect found.filter(pair => pair.first == "u0")
+    == if apart == 52 { [Pair { first: "u0", second: "u1", share: 0.948 }] } else { [] }
 }

@@ -53,7 +53,9 @@ fn panel_of(start: Size, end: Size, pattern: u8) -> List<Size> {
 // Each pattern picks about half of the draws.
 fn picks(pattern: u8, number: Int) -> Bool { (pattern & u8.wrap(number)).count_ones() % 2 == 1 }
 
-// Returns a hash of each unit's groups in a panel's draws.
+// Returns a hash of each unit's groups in a panel's draws. A weak one is safe, since units that the
+// panel keeps together always get the same key, and each pair with one key is then counted in full.
+// So a collision costs a little time, and can't add a pair or lose one.
 pub simd fn keys(draws: [List<Size>], panel: [Size], units: Size) -> List<u64> {
   proved require every number in panel { number < draws.size and draws[number].size == units }
 
@@ -89,27 +91,4 @@ pub fn links(hashes: [u64]) -> List<Size> {
   }
 
   next
-}
-
-// Returns the order that should find the pairs soonest, or none if counting them all is quicker, as
-// it is on a short roster. `chance` is that of two units sharing a group.
-pub fn quickest_order(draws: Size, cutoff: Size, sizes: [Int], chance: F64) -> Order? {
-  // The times are rough measurements, in nanoseconds for each unit.
-  partners = F64(sizes.sum()) / 2.0
-  count_time = F64(draws) * if sizes.size == 2 { 0.003 } else { 0.012 }
-  var quickest: Order? = none, least_time = partners * count_time
-  for order in 1..=8 {
-    // A draw is in half of its stretch's panels.
-    hash_time = 0.25 * F64(draws) * F64(1 << (order - 1))
-    if hash_time > least_time { break }
-
-    time = hash_time + of(draws, cutoff, order)
-      .sum(panel => 10.0 + partners * chance.powi(panel.size) * (15.0 + count_time))
-    if time < least_time {
-      quickest = order
-      least_time = time
-    }
-  }
-
-  quickest
 }

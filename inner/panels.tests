@@ -12,10 +12,3 @@ test "a panel has about half of its stretch, so few other pairs get through it" 
   panels = of(1000, 900, 4)
   expect panels.size == 26 * 15 and panels.all(panel => 16 <= panel.size <= 22)
 }
-
-test "panels are used on a long roster, unless they'd let most pairs through" {
-  expect quickest_order(1000, 900, [100_000, 100_000], 0.5) is not none
-  expect quickest_order(1000, 900, [24, 24], 0.5) is none
-  expect quickest_order(1000, 900, [180_000, 20_000], 0.82) is none
-  expect quickest_order(1000, 620, [100_000, 100_000], 0.5) is none
-}
