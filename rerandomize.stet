@@ -4,7 +4,6 @@
 pub module
 
 import ./inner/blanks
-import ./inner/chance
 import ./inner/cutoffs
 import ./inner/dealer { Dealer, has_sizes }
 import ./inner/limits
@@ -14,7 +13,9 @@ import ./inner/roster as rosters
 import ./inner/search
 import ./inner/splits
 import ./inner/strata as stratifying { has_shares }
+import ./inner/stuck_units
 import ./inner/tiers as tiering
+import ./inner/warning
 
 pub type Unit = rosters.Unit
 pub type Roster = rosters.Roster
@@ -26,7 +27,7 @@ pub type StratumCounts = stratifying.StratumCounts
 pub type Limit = limits.Limit
 pub type NearlyAlways = cutoffs.NearlyAlways
 pub type Pair = pairs.Pair
-pub type Warning = chance.Warning
+pub type Warning = warning.Warning
 pub type Problem = problem.Problem
 pub type Mismatch = problem.Mismatch
 
@@ -181,7 +182,7 @@ pub fn Design.compare(self, seed: u64, comparing: Comparing = Comparing {}) -> C
 
   // Nor can a unit that never changed groups, or a shortage of different splits.
   claim (every group in 0..@sizes().size {
-    chance.misses_no_unit(result.warnings, result.draws, @ids, group, result.draws.size)
+    stuck_units.misses_no_unit(result.warnings, result.draws, @ids, group, result.draws.size)
   }) or result.warnings.has(:too_few_comparisons(result.draws.size))
 
   claim splits.count_splits(result.draws, result.draws.size) >= comparing.least_distinct
@@ -191,7 +192,9 @@ pub fn Design.compare(self, seed: u64, comparing: Comparing = Comparing {}) -> C
   // the limits can't tell them apart.
   claim if result.warnings.is_empty() {
     every size in @sizes() {
-      every unit in 0..@ids.size { chance.times_in_size(result.draws, @sizes(), unit, size) > 0 }
+      every unit in 0..@ids.size {
+        stuck_units.times_in_size(result.draws, @sizes(), unit, size) > 0
+      }
     }
   }
 
@@ -229,25 +232,25 @@ pub fn Design.compare(self, seed: u64, comparing: Comparing = Comparing {}) -> C
     or not warnings.is_empty()
 
   if not together.is_empty() { warnings.push(:joined_pairs(together.size)) }
-  warnings.append(chance.fixed_units(draws, @ids, @sizes(), comparing.nearly_always))
+  warnings.append(stuck_units.fixed_units(draws, @ids, @sizes(), comparing.nearly_always))
 
   // With two groups, a unit that's shut out of one has just been reported as fixed in the other.
   if @sizes().size != 2 {
-    warnings.append(chance.shut_out_units(draws, @ids, @sizes(), comparing.nearly_always))
+    warnings.append(stuck_units.shut_out_units(draws, @ids, @sizes(), comparing.nearly_always))
   }
 
   // Neither of two groups always has a unit, so each of them sometimes does.
   proof if warnings.is_empty() and @sizes().size == 2 {
     prove every group in 0..2 {
-      every unit in 0..@ids.size { chance.times_in(draws, unit, group) < draws.size }
+      every unit in 0..@ids.size { stuck_units.times_in(draws, unit, group) < draws.size }
     }
 
     prove every group in 0..2 {
       every unit in 0..@ids.size {
-        chance.times_in_size(draws, @sizes(), unit, @sizes()[group]) > 0
+        stuck_units.times_in_size(draws, @sizes(), unit, @sizes()[group]) > 0
       }
     } by {
-      chance.in_one_of_two(draws, @sizes(), @ids.size, unit, group)
+      stuck_units.in_one_of_two(draws, @sizes(), @ids.size, unit, group)
     }
   }
 

@@ -1,6 +1,6 @@
 // Lemmas for finding the fixed units.
 
-part of chance
+part of stuck_units
 
 // What Boyer and Moore's vote keeps true. So no group but the leader can have over half the draws.
 spec fn is_vote(draws: [List<Size>], unit: Int, leader: Int, lead: Int) -> Bool {
