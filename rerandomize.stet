@@ -4,7 +4,7 @@
 pub module
 
 import ./inner/blanks
-import ./inner/cutoffs
+import ./inner/cutoffs { Cutoffs, pair_cutoff }
 import ./inner/dealer { Dealer, has_sizes }
 import ./inner/limits
 import ./inner/pairs
@@ -165,12 +165,7 @@ pub fn Design.compare(self, seed: u64, comparing: Comparing = Comparing {}) -> C
     or (result.draws.size < comparing.draws and result.tried == comparing.budget)
 
   // The pairs are exactly those that reach the cutoff.
-  claim match cutoffs.pair_cutoff(
-    result.draws.size,
-    @sizes(),
-    comparing.nearly_always,
-    @dealer.strata.size,
-  ) {
+  claim match pair_cutoff(result.draws.size, @sizes(), @dealer.strata, comparing.nearly_always) {
     some(least) => pairs.misses_no_pair(result.together, result.draws, @ids, least)
       and every pair in result.together { pairs.is_real_pair(pair, result.draws, @ids, least) }
     none => result.together.is_empty()
@@ -208,18 +203,11 @@ pub fn Design.compare(self, seed: u64, comparing: Comparing = Comparing {}) -> C
 
   search.Sample { draws, tried } =
     search.sample(@dealer, @limits, seed, comparing.draws, comparing.budget)
-  strata = @dealer.strata.size
-  together = pairs.joined_pairs(draws, @ids, @sizes(), comparing.nearly_always, strata)
+  cutoffs = Cutoffs(draws.size, @sizes(), @dealer.strata, comparing.nearly_always)
+  together = pairs.joined_pairs(draws, @ids, cutoffs)
 
   var warnings = @tier_warnings()
-  can_judge = cutoffs.can_judge(
-    draws.size,
-    @sizes(),
-    comparing.nearly_always,
-    comparing.least_distinct,
-    strata,
-  )
-  if draws.size < comparing.draws or not can_judge {
+  if draws.size < comparing.draws or not cutoffs.can_judge(comparing.least_distinct) {
     warnings.push(:too_few_comparisons(draws.size))
   }
 
@@ -232,11 +220,11 @@ pub fn Design.compare(self, seed: u64, comparing: Comparing = Comparing {}) -> C
     or not warnings.is_empty()
 
   if not together.is_empty() { warnings.push(:joined_pairs(together.size)) }
-  warnings.append(stuck_units.fixed_units(draws, @ids, @sizes(), comparing.nearly_always))
+  warnings.append(stuck_units.fixed_units(draws, @ids, cutoffs))
 
   // With two groups, a unit that's shut out of one has just been reported as fixed in the other.
   if @sizes().size != 2 {
-    warnings.append(stuck_units.shut_out_units(draws, @ids, @sizes(), comparing.nearly_always))
+    warnings.append(stuck_units.shut_out_units(draws, @ids, cutoffs))
   }
 
   // Neither of two groups always has a unit, so each of them sometimes does.

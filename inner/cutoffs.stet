@@ -1,35 +1,82 @@
 // Works out how many of the comparison draws count as nearly always.
 
+import ./draws { are_draws }
+import ./strata { Stratum }
+
 // With no limits at all, luck alone raises each kind of alarm at most this often.
 const false_alarm_rate = 0.01
 
 // The share of draws that counts as nearly always.
 pub type NearlyAlways = F64 where 0.5 < it <= 1.0
 
-// Whether this many draws are enough for each of the other warnings to be possible.
-pub fn can_judge(
+// Each cutoff is the fewest draws in which something has to happen to be reported. It's none if
+// luck could explain even all of them.
+pub type Cutoffs {
+  // The number of draws and the group sizes that they were worked out for.
+  pub readonly draws: Size,
+  pub readonly sizes: List<Int>,
+  // For two units to share a group.
+  pub readonly joined: Size?,
+  // For a unit to get a group, with an item for each group.
+  pub readonly fixed: List<Size?>,
+  // For a unit to miss the groups of one size, with each different size and its cutoff.
+  pub readonly shut_out: List<(Int, Size?)>,
+}
+  claim is_majority(@joined, @draws)
+  claim @fixed.size == @sizes.size and every each in @fixed { is_majority(each, @draws) }
+  claim every each in @shut_out { is_majority(each.1, @draws) }
+  claim every size in @sizes {
+    any each in @shut_out { each.0 == size }
+  }
+
+// Whether a cutoff, if there is one, is over half of the draws and at most all of them.
+pub spec fn is_majority(count: Size?, draws: Int) -> Bool {
+  if count is some(least) { draws / 2 < least <= draws } else { true }
+}
+
+pub fn Cutoffs.new(
   draws: Size,
   sizes: [Int],
+  strata: [Stratum],
   nearly_always: NearlyAlways,
-  least_distinct: Size,
-  strata: Size = 0,
-) -> Bool {
-  claim if result { draws > 0 and draws / 2 >= least_distinct }
+) -> Cutoffs {
+  claim result.draws == draws and result.sizes == sizes
+  claim result.joined == pair_cutoff(draws, sizes, strata, nearly_always)
 
-  draws / 2 >= least_distinct
-    and pair_cutoff(draws, sizes, nearly_always, strata) is not none
-    and group_cutoffs(draws, sizes, nearly_always).all(least => least is not none)
-    and Set.of(sizes).all(size => shut_out_cutoff(draws, sizes, size, nearly_always) is not none)
+  Cutoffs {
+    draws,
+    sizes,
+    joined: pair_cutoff(draws, sizes, strata, nearly_always),
+    fixed: group_cutoffs(draws, sizes, nearly_always),
+    shut_out: Set.of(sizes)
+      .keys()
+      .map(size => (size, shut_out_cutoff(draws, sizes, size, nearly_always))),
+  }
+}
+
+// Whether they were worked out for these draws, each of which puts each unit in one of the groups.
+pub spec fn Cutoffs.are_for(self, draws: [List<Size>], units: Int) -> Bool {
+  draws.size == @draws and are_draws(draws, units, @sizes.size)
+}
+
+// Whether the draws are enough for each of the other warnings to be possible.
+pub fn Cutoffs.can_judge(self, least_distinct: Size) -> Bool {
+  claim if result { @draws > 0 and @draws / 2 >= least_distinct }
+
+  @draws / 2 >= least_distinct
+    and @joined is not none
+    and @fixed.all(least => least is not none)
+    and @shut_out.all(((_, least)) => least is not none)
 }
 
 pub fn pair_cutoff(
   draws: Size,
   sizes: [Int],
+  strata: [Stratum],
   nearly_always: NearlyAlways,
-  strata: Size = 0,
 ) -> Size? {
   all_pairs = pair_count(sizes.sum())
-  chance = if strata <= 1 {
+  chance = if strata.size <= 1 {
     sizes.sum(size => pair_count(size)) / all_pairs
   } else {
     // A pair's chance depends on its strata, but is never more than if its units chose their groups
@@ -40,13 +87,12 @@ pub fn pair_cutoff(
   cutoff(draws, chance, all_pairs, nearly_always)
 }
 
-pub fn group_cutoffs(draws: Size, sizes: [Int], nearly_always: NearlyAlways) -> List<Size?> {
+fn group_cutoffs(draws: Size, sizes: [Int], nearly_always: NearlyAlways) -> List<Size?> {
   units = F64(sizes.sum())
   sizes.map(size => cutoff(draws, F64(size) / units, units * F64(sizes.size), nearly_always))
 }
 
-// Returns the fewest draws in which a unit has to miss the groups of this size.
-pub fn shut_out_cutoff(draws: Size, sizes: [Int], size: Int, nearly_always: NearlyAlways) -> Size? {
+fn shut_out_cutoff(draws: Size, sizes: [Int], size: Int, nearly_always: NearlyAlways) -> Size? {
   claim if result is some(least) { least <= draws }
 
   units = F64(sizes.sum())

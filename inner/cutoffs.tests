@@ -1,9 +1,9 @@
 test "with ordinary sizes, the cutoff is just the share that's asked for" {
-  expect pair_cutoff(1000, [10, 10], 0.9) == 900
-  expect pair_cutoff(1000, [40_000, 20_000], 0.9) == 900
-  expect pair_cutoff(999, [3, 3, 3], 0.95) == 950
-  expect pair_cutoff(200, [2, 2], 1.0) == 200
-  expect pair_cutoff(1000, [1, 1, 1], 0.9) == 900
+  expect pair_cutoff(1000, [10, 10], [], 0.9) == 900
+  expect pair_cutoff(1000, [40_000, 20_000], [], 0.9) == 900
+  expect pair_cutoff(999, [3, 3, 3], [], 0.95) == 950
+  expect pair_cutoff(200, [2, 2], [], 1.0) == 200
+  expect pair_cutoff(1000, [1, 1, 1], [], 0.9) == 900
 }
 
 test "nearly always is more than half the time, and at most all of it" {
@@ -13,27 +13,34 @@ test "nearly always is more than half the time, and at most all of it" {
 
 test "the cutoff rises where luck would reach it" {
   // With no limits, a pair is together in 904 of 1000 draws, give or take 9.
-  expect pair_cutoff(1000, [95, 5], 0.9) is some(count) and 940 <= count <= 955
-  expect pair_cutoff(1000, [999, 1], 0.9) is none
-  expect pair_cutoff(each(0, 1, 10), [10, 10], 0.9) is none
+  expect pair_cutoff(1000, [95, 5], [], 0.9) is some(count) and 940 <= count <= 955
+  expect pair_cutoff(1000, [999, 1], [], 0.9) is none
+  expect pair_cutoff(each(0, 1, 10), [10, 10], [], 0.9) is none
 }
 
 // These were worked out apart from this code, from Chernoff's bound and a rate of 1%. With 100,000
 // draws, a rate of 0.9% or 1.1% would move them.
 test "with uneven sizes, the cutoffs allow for false alarms 1% of the time" {
-  expect pair_cutoff(1000, [95, 5], 0.9) == 948
-  expect pair_cutoff(100_000, [95, 5], 0.9) == 90_878
-  expect pair_cutoff(100_000, [190, 6, 4], 0.9) == 90_832
+  expect pair_cutoff(1000, [95, 5], [], 0.9) == 948
+  expect pair_cutoff(100_000, [95, 5], [], 0.9) == 90_878
+  expect pair_cutoff(100_000, [190, 6, 4], [], 0.9) == 90_832
   expect group_cutoffs(1000, [95, 5], 0.9) == [978, 900]
   expect group_cutoffs(100_000, [190, 6, 4], 0.9) == [95_320, 90_000, 90_000]
 }
 
+fn equal_strata(count: Size, units: Size) -> List<Stratum> {
+  List.filled_by(count, at => Stratum {
+    name: "s{at}",
+    units: List.filled_by(units / count, turn => Size(turn * count + at)),
+  })
+}
+
 // These were worked out in the same way, for chances of 0.905 and 0.9038.
 test "with two or more strata, a pair's cutoff is that of two independent units" {
-  expect pair_cutoff(1000, [95, 5], 0.9, strata: each(2, 100)) == 949
-  expect pair_cutoff(100_000, [95, 5], 0.9, strata: 2) == 90_972
-  expect pair_cutoff(100_000, [190, 6, 4], 0.9, strata: 2) == 90_879
-  expect pair_cutoff(100_000, [95, 5], 0.9, strata: 1) == 90_878
+  expect pair_cutoff(1000, [95, 5], equal_strata(each(2, 100), 100), 0.9) == 949
+  expect pair_cutoff(100_000, [95, 5], equal_strata(2, 100), 0.9) == 90_972
+  expect pair_cutoff(100_000, [190, 6, 4], equal_strata(2, 200), 0.9) == 90_879
+  expect pair_cutoff(100_000, [95, 5], equal_strata(1, 100), 0.9) == 90_878
 }
 
 // The exact chance of at least `least` heads, from the binomial distribution.
@@ -54,7 +61,7 @@ test "luck reaches a cutoff at most 1% of the time, and it isn't much higher tha
   all_pairs = units * (units - 1.0) / 2.0
   chance = 1.0 - F64(large * small) / all_pairs
 
-  least = pair_cutoff(draws, [large, small], 0.51) else panic("there are enough draws")
+  least = pair_cutoff(draws, [large, small], [], 0.51) else panic("there are enough draws")
   expect all_pairs * tail(draws, chance, least) <= 0.01
   expect all_pairs * tail(draws, chance, least - 6) > 0.01
 }
@@ -64,19 +71,23 @@ test "missing a group takes as many draws as being fixed in the only other one" 
   expect shut_out_cutoff(1000, [95, 5], 95, 0.9) == 900
 }
 
+fn can_judge(draws: Size, sizes: [Int], least_distinct: Size) -> Bool {
+  Cutoffs(draws, sizes, [], 0.9).can_judge(least_distinct)
+}
+
 test "each kind of warning has its own least number of draws" {
-  expect not can_judge(199, [8, 8], 0.9, 100) and can_judge(200, [8, 8], 0.9, 100)
+  expect not can_judge(199, [8, 8], 100) and can_judge(200, [8, 8], 100)
 
   // One of 120 pairs is together 12 times running by luck 1.3% of the time, and 13 times 0.6%.
   expect group_cutoffs(12, [8, 8], 0.9) == [12, 12]
-  expect not can_judge(12, [8, 8], 0.9, 0) and can_judge(13, [8, 8], 0.9, 0)
+  expect not can_judge(12, [8, 8], 0) and can_judge(13, [8, 8], 0)
 
   // Here it's a unit in the larger group that takes the most draws, wherever that group comes.
   sizes = each([97, 3], [3, 97])
-  expect pair_cutoff(325, sizes, 0.9) is not none
-  expect not can_judge(325, sizes, 0.9, 100) and can_judge(326, sizes, 0.9, 100)
+  expect pair_cutoff(325, sizes, [], 0.9) is not none
+  expect not can_judge(325, sizes, 100) and can_judge(326, sizes, 100)
 
   // One of 100 units misses a group of 2 by luck 490 times running just over 1% of the time, when
   // each of the two sizes is counted.
-  expect not can_judge(490, [49, 49, 2], 0.9, 100) and can_judge(491, [49, 49, 2], 0.9, 100)
+  expect not can_judge(490, [49, 49, 2], 100) and can_judge(491, [49, 49, 2], 100)
 }

@@ -3,7 +3,7 @@
 
 part proofs/pairs
 
-import ./cutoffs { NearlyAlways, chance_if_independent, pair_cutoff }
+import ./cutoffs { Cutoffs, chance_if_independent }
 import ./draws { are_draws, times_together }
 import ./panels { Order, are_together_in }
 import ./rows { Rows, are_rows }
@@ -37,24 +37,18 @@ pub spec fn is_real_pair(pair: Pair, draws: [List<Size>], ids: [Text], cutoff: I
 
 // Returns the pairs that nearly always land together, more often than the group sizes and the
 // strata explain.
-pub fn joined_pairs(
-  draws: [List<Size>],
-  ids: [Text],
-  sizes: [Int],
-  nearly_always: NearlyAlways,
-  strata: Size = 0,
-) -> List<Pair> {
-  proved require are_draws(draws, ids.size, sizes.size)
+pub fn joined_pairs(draws: [List<Size>], ids: [Text], cutoffs: Cutoffs) -> List<Pair> {
+  proved require cutoffs.are_for(draws, ids.size)
 
-  claim match pair_cutoff(draws.size, sizes, nearly_always, strata) {
+  claim match cutoffs.joined {
     some(cutoff) => misses_no_pair(result, draws, ids, cutoff)
       and every pair in result { is_real_pair(pair, draws, ids, cutoff) }
     none => result.is_empty()
   }
 
-  cutoff = pair_cutoff(draws.size, sizes, nearly_always, strata) else return []
-  order = quickest_order(draws.size, cutoff, sizes)
-  together(draws, ids.size, sizes.size, cutoff, order).map(pair => Pair {
+  cutoff = cutoffs.joined else return []
+  order = quickest_order(draws.size, cutoff, cutoffs.sizes)
+  together(draws, ids.size, cutoffs.sizes.size, cutoff, order).map(pair => Pair {
     first: ids[pair.first],
     second: ids[pair.second],
     share: F64(pair.count) / F64(draws.size),

@@ -71,7 +71,8 @@ test "with uneven sizes, a pair is reported as soon as luck can't explain it" {
     groups
   })
 
-  found = joined_pairs(draws, List.filled_by(100, unit => "u{unit}"), [95, 5], 0.9)
+  ids = List.filled_by(100, unit => "u{unit}")
+  found = joined_pairs(draws, ids, Cutoffs(1000, [95, 5], [], 0.9))
   expect found.filter(pair => pair.first == "u0")
     == if apart == 52 { [Pair { first: "u0", second: "u1", share: 0.948 }] } else { [] }
 }

@@ -2,7 +2,7 @@
 
 part proofs/stuck_units
 
-import ./cutoffs { NearlyAlways, group_cutoffs, shut_out_cutoff }
+import ./cutoffs { Cutoffs }
 import ./draws { are_draws }
 import ./warning { Warning }
 
@@ -29,16 +29,11 @@ pub spec fn misses_no_unit(
 
 // Returns a warning for each unit that nearly always gets one group, more often than that group's
 // size explains. That can happen to an outlier which only the largest group can absorb.
-pub fn fixed_units(
-  draws: [List<Size>],
-  ids: [Text],
-  sizes: [Int],
-  nearly_always: NearlyAlways,
-) -> List<Warning> {
-  proved require are_draws(draws, ids.size, sizes.size)
+pub fn fixed_units(draws: [List<Size>], ids: [Text], cutoffs: Cutoffs) -> List<Warning> {
+  proved require cutoffs.are_for(draws, ids.size)
 
   claim every warning in result { warning is :fixed_unit(_, _, _) }
-  claim every group, cutoff in group_cutoffs(draws.size, sizes, nearly_always) {
+  claim every group, cutoff in cutoffs.fixed {
     if cutoff is some(least) { misses_no_unit(result, draws, ids, group, least) }
   }
 
@@ -77,10 +72,9 @@ pub fn fixed_units(
     for unit, group in groups { counts[unit] += Int(group == leaders[unit]) }
   }
 
-  cutoffs = group_cutoffs(draws.size, sizes, nearly_always)
   var warnings = List<Warning>()
   for unit, group in leaders {
-    if cutoffs[group] is some(least) and counts[unit] >= least {
+    if cutoffs.fixed[group] is some(least) and counts[unit] >= least {
       warnings.push(:fixed_unit(ids[unit], group, F64(counts[unit]) / F64(draws.size)))
     }
   }
@@ -93,43 +87,39 @@ pub spec fn times_in_size(draws: [List<Size>], sizes: [Int], unit: Int, size: In
   draws.count(groups => groups.get(unit) is some(group) and sizes.get(group) == size)
 }
 
+// Whether each of the first `units` units gets a group of this size in some draw.
+pub spec fn all_get_size(draws: [List<Size>], sizes: [Int], units: Int, size: Int) -> Bool {
+  every unit in 0..units { times_in_size(draws, sizes, unit, size) > 0 }
+}
+
 // Returns a warning for each unit that nearly never gets a group of some size, less often than the
 // sizes explain. An outlier that moves between the larger groups isn't fixed, but may have no
 // chance of the smallest. Equal groups are equally likely for any unit, so they count together.
-pub fn shut_out_units(
-  draws: [List<Size>],
-  ids: [Text],
-  sizes: [Int],
-  nearly_always: NearlyAlways,
-) -> List<Warning> {
-  proved require are_draws(draws, ids.size, sizes.size)
+pub fn shut_out_units(draws: [List<Size>], ids: [Text], cutoffs: Cutoffs) -> List<Warning> {
+  proved require cutoffs.are_for(draws, ids.size)
 
   claim every warning in result { warning is :shut_out(_, _, _) }
   claim if result.is_empty() {
-    every size in sizes {
-      shut_out_cutoff(draws.size, sizes, size, nearly_always) is none
-        or every unit in 0..ids.size { times_in_size(draws, sizes, unit, size) > 0 }
+    every each in cutoffs.shut_out {
+      each.1 is none or all_get_size(draws, cutoffs.sizes, ids.size, each.0)
     }
   }
 
+  sizes = cutoffs.sizes
   var warnings = List<Warning>()
-  distinct = Set.of(sizes).keys()
-  for done, size in distinct {
+  for done, (size, cutoff) in cutoffs.shut_out {
     // Until there's a warning, every unit has had each size that could be judged.
     invariant if warnings.is_empty() {
-      every each in distinct[..done] {
-        shut_out_cutoff(draws.size, sizes, each, nearly_always) is none
-          or every unit in 0..ids.size { times_in_size(draws, sizes, unit, each) > 0 }
+      every each in cutoffs.shut_out[..done] {
+        each.1 is none or all_get_size(draws, sizes, ids.size, each.0)
       }
     }
 
-    least = shut_out_cutoff(draws.size, sizes, size, nearly_always) else continue
+    least = cutoff else continue
     spec before = warnings.size
     for unit, id in ids {
       invariant warnings.size >= before
-      invariant if warnings.is_empty() {
-        every each in 0..unit { times_in_size(draws, sizes, each, size) > 0 }
-      }
+      invariant if warnings.is_empty() { all_get_size(draws, sizes, unit, size) }
 
       count = draws.count(groups => sizes[groups[unit]] == size)
       prove count == times_in_size(draws, sizes, unit, size)

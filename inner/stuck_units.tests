@@ -10,7 +10,7 @@ test "a unit is fixed from exactly the share that's asked for, wherever its miss
   })
 
   expected: List<Warning> = if misses == 20 { [:fixed_unit("a", 2, 0.9)] } else { [] }
-  expect fixed_units(draws, ["a", "b", "c"], [1, 1, 1], 0.9) == expected
+  expect fixed_units(draws, ["a", "b", "c"], Cutoffs(200, [1, 1, 1], [], 0.9)) == expected
 }
 
 test "a unit is shut out from exactly the share that's asked for, with equal groups as one" {
@@ -26,5 +26,5 @@ test "a unit is shut out from exactly the share that's asked for, with equal gro
   })
 
   expected: List<Warning> = if hits <= 20 { [:shut_out("a", 1, F64(hits) / 200.0)] } else { [] }
-  expect shut_out_units(draws, ["a", "b", "c", "d"], [1, 2, 1], 0.9) == expected
+  expect shut_out_units(draws, ["a", "b", "c", "d"], Cutoffs(200, [1, 2, 1], [], 0.9)) == expected
 }
