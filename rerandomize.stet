@@ -4,6 +4,7 @@
 pub module
 
 import ./inner/blanks
+import ./inner/checks
 import ./inner/cutoffs { Cutoffs, pair_cutoff }
 import ./inner/dealer { Dealer, has_sizes }
 import ./inner/limits
@@ -205,68 +206,12 @@ pub fn Design.compare(self, seed: u64, comparing: Comparing = Comparing {}) -> C
     search.sample(@dealer, @limits, seed, comparing.draws, comparing.budget)
   cutoffs = Cutoffs(draws.size, @sizes(), @dealer.strata, comparing.nearly_always)
   together = pairs.joined_pairs(draws, @ids, cutoffs)
-
-  var warnings = @tier_warnings()
-  if draws.size < comparing.draws or not cutoffs.can_judge(comparing.least_distinct) {
-    warnings.push(:too_few_comparisons(draws.size))
-  }
-
-  if splits.few_splits(draws, @sizes().size, comparing.least_distinct) is some(distinct) {
-    warnings.push(:few_assignments(distinct))
-  }
-
-  // Either of those two warnings covers a shortage of splits.
-  prove splits.count_splits(draws, draws.size) >= comparing.least_distinct
-    or not warnings.is_empty()
-
-  if not together.is_empty() { warnings.push(:joined_pairs(together.size)) }
-  warnings.append(stuck_units.fixed_units(draws, @ids, cutoffs))
-
-  // With two groups, a unit that's shut out of one has just been reported as fixed in the other.
-  if @sizes().size != 2 {
-    warnings.append(stuck_units.shut_out_units(draws, @ids, cutoffs))
-  }
-
-  // Neither of two groups always has a unit, so each of them sometimes does.
-  proof if warnings.is_empty() and @sizes().size == 2 {
-    prove every group in 0..2 {
-      every unit in 0..@ids.size { stuck_units.times_in(draws, unit, group) < draws.size }
-    }
-
-    prove every group in 0..2 {
-      every unit in 0..@ids.size {
-        stuck_units.times_in_size(draws, @sizes(), unit, @sizes()[group]) > 0
-      }
-    } by {
-      stuck_units.in_one_of_two(draws, @sizes(), @ids.size, unit, group)
-    }
-  }
+  warnings = checks.tier_warnings(@limits, @ids.size)
+    + checks.sample_warnings(draws, cutoffs, comparing.draws, comparing.least_distinct)
+    + checks.pair_warnings(together)
+    + checks.unit_warnings(draws, @ids, cutoffs)
 
   Comparison { draws, tried, together, warnings }
-}
-
-fn Design.tier_warnings(self) -> List<Warning> {
-  claim every warning in result { warning is :idle_tier(_) | :crowded_tier(_) }
-  claim every tier, limit in @limits {
-    result.has(:idle_tier(tier)) == limit.is_idle()
-      and result.has(:crowded_tier(tier)) == limits.is_crowded(@limits, @ids.size, tier)
-  }
-
-  var warnings = List<Warning>()
-  for tier, limit in @limits {
-    invariant every warning in warnings {
-      warning is :idle_tier(idle) and 0 <= idle < tier and @limits[idle].is_idle()
-    }
-
-    invariant every idle in 0..tier {
-      if @limits[idle].is_idle() { warnings.has(:idle_tier(idle)) }
-    }
-
-    if limit.is_idle() { warnings.push(:idle_tier(tier)) }
-  }
-
-  if limits.crowded_tier(@limits, @ids.size) is some(tier) { warnings.push(:crowded_tier(tier)) }
-  warnings
 }
 
 // The assignment that was accepted.

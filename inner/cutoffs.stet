@@ -63,8 +63,11 @@ pub spec fn Cutoffs.are_for(self, draws: [List<Size>], units: Int) -> Bool {
 pub fn Cutoffs.can_judge(self, least_distinct: Size) -> Bool {
   claim if result { @draws > 0 and @draws / 2 >= least_distinct }
 
-  @draws / 2 >= least_distinct
-    and @joined is not none
+  @draws / 2 >= least_distinct and @are_complete()
+}
+
+pub fn Cutoffs.are_complete(self) -> Bool {
+  @joined is not none
     and @fixed.all(least => least is not none)
     and @shut_out.all(((_, least)) => least is not none)
 }
