@@ -47,6 +47,9 @@ pub fn sample_warnings(
   claim result.has(:too_few_comparisons(draws.size))
     == (draws.size < wanted or not cutoffs.can_judge(least_distinct))
 
+  // That covers this, but only so short a claim can show a caller that an index is in range.
+  claim draws.size >= wanted or not result.is_empty()
+
   // Either of the two warnings covers a shortage of splits.
   claim count_splits(draws, draws.size) >= least_distinct or not result.is_empty()
 

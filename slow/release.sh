@@ -65,3 +65,37 @@ caller ':assigned(trial) = design.draw(2) else return
   distance = design.limits[0].distance(groups, design.sizes())
   Console.print("{design.accepts(groups)} {distance == trial.distances[0]}")' |
   check audit "true true"
+
+# This caller has claims of its own, and has to prove its indexes. The proof of an index uses only
+# the package's short claims, so one of those can matter though a longer one covers it.
+check proving "48 48" <<'END'
+must only panic explicitly
+
+import trials/rerandomize { Design, Roster, Tier, Trial, Unit }
+
+fn clean_trial(design: Design) -> Trial? {
+  claim if result is some(trial) {
+    (every groups in trial.comparison.draws { design.accepts(groups) })
+      and (every group, size in design.sizes() { trial.groups.count_of(group) == size })
+      and every tier, limit in design.limits { trial.distances[tier] <= limit.threshold }
+  }
+
+  :assigned(trial) = design.draw(2) else return none
+  _ = trial.comparison.draws[999]
+  if not trial.comparison.together.is_empty() { never }
+  trial
+}
+
+fn main() {
+  units = List.filled_by(48, n => Unit { id: "store {n}", values: [F64(n)] })
+  roster = Roster { measurements: ["sales"], units }
+  design = rerandomize.freeze(roster, [24, 24], [Tier { measurements: ["sales"], keep: 0.1 }], 1)
+  trial = clean_trial(design) else return
+
+  comparison = design.compare(2)
+  if not comparison.together.is_empty() { Console.print("{comparison.warnings[0]}") }
+  if comparison.warnings.is_empty() {
+    Console.print("{trial.groups.size} {comparison.draws[999].size}")
+  }
+}
+END
