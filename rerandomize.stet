@@ -247,6 +247,7 @@ pub fn Design.draw(
   budget: Size = 1_000_000,
   comparing: Comparing = Comparing {},
 ) -> Outcome {
+  // It's the first draw that's accepted, and `accepts` claims the sizes, strata and thresholds.
   claim if result.trial() is some(trial) {
     trial.rejected < budget
       and trial.groups == @candidate(seed, trial.rejected)
@@ -257,30 +258,21 @@ pub fn Design.draw(
     not @accepts(@candidate(seed, number))
   }
 
-  // No tier's threshold is exceeded, and no group is too large or too small.
+  // The distances are the ones that `accepts` holds to the thresholds.
   claim if result.trial() is some(trial) {
-    has_sizes(trial.groups, @sizes())
-      and trial.distances.size == @limits.size
-      and every tier, limit in @limits {
-        identical(trial.distances[tier], limit.distance(trial.groups, @sizes()))
-          and trial.distances[tier] <= limit.threshold
-      }
-  }
-
-  claim if result.trial() is some(trial) {
-    every groups in trial.comparison.draws { @accepts(groups) }
+    trial.distances.size == @limits.size and every tier, limit in @limits {
+      identical(trial.distances[tier], limit.distance(trial.groups, @sizes()))
+    }
   }
 
   // What `compare` claims holds of the trial's comparison too.
   claim if result.trial() is some(trial) { identical(trial.comparison, @compare(seed, comparing)) }
 
-  // Each stratum is listed with what it really got, which is its share of each group.
+  // Each stratum is listed with what it really got.
   claim if result.trial() is some(trial) {
-    has_shares(trial.groups, @sizes(), @dealer.strata)
-      and trial.strata.size == @dealer.strata.size
-      and every at, stratum in @dealer.strata {
-        stratifying.is_tally(trial.strata[at], stratum, trial.groups, @sizes().size)
-      }
+    trial.strata.size == @dealer.strata.size and every at, stratum in @dealer.strata {
+      stratifying.is_tally(trial.strata[at], stratum, trial.groups, @sizes().size)
+    }
   }
 
   // The lists of ids say the same as `groups`.
@@ -290,6 +282,8 @@ pub fn Design.draw(
       and every unit, id in @ids { trial.members[trial.groups[unit]].has(id) }
   }
 
+  // `compare`'s claims cover the pairs and the number of draws, but a caller needs them here to
+  // prove an index in range, as slow/release.sh shows.
   claim match result {
     :assigned(trial) => trial.comparison.warnings.is_empty()
       and trial.comparison.together.is_empty()
