@@ -34,7 +34,6 @@
 - A threshold is the distance of the last pilot draw that's kept, with 1e-9 added to its square root so that rounding can't split a tie.
 
 ### Draws and strata
-- The user's random numbers are two 64-bit seeds, one for the pilot and one for the real draw, so that both can be published and the draw replayed.
 - The pilot, the real draw and the comparison draws use separate random numbers, even if they're given one seed.
 - Comparison draws may repeat each other or the real assignment. They say which group each unit gets, so two that only swap equal groups are different draws of one split.
 - A draw treats strata of equal size alike, and also equal groups, and the units of one stratum.

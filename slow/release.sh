@@ -1,15 +1,16 @@
 #!/bin/sh
 # Checks that a new project which adds this package can be released, and what it then prints.
-# Run it from the project's top, after any change to a claim.
+# Run it from the project's top, after any change to a claim or to README.md's examples.
 set -eu
 
 package=$PWD
 work=$(mktemp -d)
 trap 'rm -rf "$work"' EXIT
 
-# Prints one of README.md's examples, counting from 1.
-example() {
-  awk -v wanted="$1" '/^```/ { inside = /stet/ && ++seen == wanted; next } inside' README.md
+# Prints one of README.md's blocks, given its language and its number among those, counting from 1.
+block() {
+  awk -v fence="\`\`\`$1" -v wanted="$2" \
+    '/^```/ { inside = $0 == fence && ++seen == wanted; next } inside' README.md
 }
 
 # Takes a name and the output that's expected, and reads the program from standard input.
@@ -26,23 +27,10 @@ check() (
   fi
 )
 
-stores() { echo "store $*" | sed 's/\([0-9]\) /\1, store /g'; }
-
-example 1 | check tiers "$(stores 1 2 5 7 9 10 15 16 18 22 24 25 26 27 28 30 31 33 34 37)
-$(stores 0 3 4 6 8 11 12 13 14 17 19 20 21 23 29 32 35 36 38 39)"
-
-example 2 | check strata "North: [5, 5]
-South: [5, 5]
-East: [5, 5]
-West: [5, 4]
-Coast: [4, 5]"
-
-example 3 | check blanks "find sales for store 4"
-
-if [ -n "$(example 4)" ]; then
-  echo "README.md has an example that isn't released here"
-  exit 1
-fi
+# Each example is followed by what it prints. That pins its seeds, so don't update it to match.
+for number in $(seq "$(grep -c '^```stet$' README.md)"); do
+  block stet "$number" | check "example$number" "$(block text "$number")"
+done
 
 # What a release has to prove depends on the calls that it reaches, so these make the other ones.
 caller() {
