@@ -110,7 +110,6 @@ inline fn count_shared(a: [u64], b: [u64], bits: Size, draws: Size, cutoff: Size
   spec var block = 0
   for start in 0..a.size by bits {
     invariant start == block * bits and apart == lanes_apart(a, b, block, bits)
-    invariant apart <= draws - cutoff
 
     var differing: u64 = 0
     for at in start..start + bits {

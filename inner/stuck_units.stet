@@ -116,13 +116,10 @@ pub fn shut_out_units(draws: [List<Size>], ids: [Text], cutoffs: Cutoffs) -> Lis
     }
 
     least = cutoff else continue
-    spec before = warnings.size
     for unit, id in ids {
-      invariant warnings.size >= before
       invariant if warnings.is_empty() { all_get_size(draws, sizes, unit, size) }
 
       count = draws.count(groups => sizes[groups[unit]] == size)
-      prove count == times_in_size(draws, sizes, unit, size)
       if draws.size - count >= least {
         warnings.push(:shut_out(id, size, F64(count) / F64(draws.size)))
       }

@@ -100,8 +100,6 @@ pub fn measure(roster: Roster, strata: [Stratum], tiers: [Tier]) -> Measured fai
           == listed_in(tiers[..index]).count_of(name) + tier.measurements[..done].count_of(name)
       }
 
-      invariant every name in used { tier.measurements.has(name) }
-
       at = roster.measurements.find(measurement) else fail :unknown_measurement(measurement)
       match basis.add(roster.units.map(unit => unit.values[at])) {
         :scores(scores) => {

@@ -198,6 +198,8 @@ pub proof fn some_panel_keeps(
   if every panel in panels { not are_together_in(draws, panel, first, second) } {
     stretches = (draws.size - cutoff) / order + 1
     often_apart(draws, first, second, panels, cutoff, order, stretches)
+
+    // The stretches add up to more draws apart than the cutoff leaves.
     apart_or_together(draws, first, second, draws.size)
   }
 }

@@ -39,6 +39,7 @@ pub proof fn all_get_both(draws: [List<Size>], sizes: [Int], ids: [Text]) {
 
   claim every size in sizes { all_get_size(draws, sizes, ids.size, size) }
 
+  // A unit that was always in one group would have been named.
   prove every group in 0..2 {
     every unit in 0..ids.size { times_in(draws, unit, group) < draws.size }
   }
