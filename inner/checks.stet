@@ -47,7 +47,7 @@ pub fn sample_warnings(
   claim result.has(:too_few_comparisons(draws.size))
     == (draws.size < wanted or not cutoffs.can_judge(least_distinct))
 
-  // That covers this, but only so short a claim can show a caller that an index is in range.
+  // The claim above covers this one, but a caller's proof of an index uses only short claims.
   claim draws.size >= wanted or not result.is_empty()
 
   // Either of the two warnings covers a shortage of splits.

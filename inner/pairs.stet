@@ -11,7 +11,7 @@ import ./rows { Rows, are_rows }
 // Two units' ids, and the share of the comparison draws that put them in the same group.
 pub data Pair { first: Text, second: Text, share: F64 }
 
-// Whether `found` has every pair that shares a group in at cutoff `cutoff` draws.
+// Whether `found` has every pair that shares a group in at least `cutoff` draws.
 pub spec fn misses_no_pair(found: [Pair], draws: [List<Size>], ids: [Text], cutoff: Int) -> Bool {
   every first in 0..ids.size {
     every second in first + 1..ids.size {
@@ -22,7 +22,7 @@ pub spec fn misses_no_pair(found: [Pair], draws: [List<Size>], ids: [Text], cuto
   }
 }
 
-// Whether two units have this pair's ids and its share, and are together in at cutoff `cutoff`
+// Whether two units have this pair's ids and its share, and are together in at least `cutoff`
 // draws.
 pub spec fn is_real_pair(pair: Pair, draws: [List<Size>], ids: [Text], cutoff: Int) -> Bool {
   any first in 0..ids.size {
@@ -55,19 +55,13 @@ pub fn joined_pairs(draws: [List<Size>], ids: [Text], cutoffs: Cutoffs) -> List<
   })
 }
 
-// Rough times in nanoseconds. They only choose between searches that give the same answer.
-// To count one draw for one pair, with two groups or with more:
-const two_group_count_time = 0.003
-const many_group_count_time = 0.012
-
-// To add one draw to one unit's key:
-const key_time = 0.25
-
-// To link one unit in one panel:
-const link_time = 10.0
-
-// To follow a link to another unit's row:
-const follow_time = 15.0
+// These are rough measurements, in nanoseconds. They only choose between searches that give the
+// same answer, so a wrong one costs nothing but time.
+const two_group_count_time = 0.003   // Counting one draw for one pair, with two groups.
+const many_group_count_time = 0.012  // The same, with three or more.
+const key_time = 0.25                // Adding one draw to one unit's key.
+const link_time = 10.0               // Linking one unit in one panel.
+const follow_time = 15.0             // Following a link to another unit's row.
 
 // Returns the order of panels that should find the pairs soonest, or none if counting every pair is
 // quicker, as it is on a short roster.
