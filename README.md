@@ -158,6 +158,7 @@ These hold for every call that returns.
 - **Every blank is listed exactly once.** `design.blanks` is in the roster's order, and has nothing else.
 - **The comparison draws are the first that pass the same thresholds,** in order and with none skipped, from the seed's comparison stream. There are as many as were asked for, unless their budget ran out.
 - **The search for pairs is exact.** `together` has every pair that shares a group in at least a cutoff number of the comparison draws, with its true share, and no other pair. The cutoff itself, which comes from `nearly_always` and an allowance for luck, is only tested.
+- **The search for fixed and shut-out units is exact.** A unit gets `fixed_unit` or `shut_out`, with its true share, exactly when it gets a group, or misses the groups of one size, in at least a cutoff number of the comparison draws. With two groups it gets only `fixed_unit`. The cutoffs are those for the `nearly_always` that you gave, and none is below that share of the draws. It's only tested that they're no higher than that share and the allowance for luck need.
 - **Some warnings are never missed.** Unless you get `too_few_comparisons`, a pair that was never apart in the comparison draws is reported, and so is a unit that never changed groups. If there's no warning, every unit got a group of each size in some comparison draw. `crowded_tier` is given exactly when its row in the table says, taking a tier to keep 1 if its threshold is infinite.
 - **An `:assigned` trial has no warning and no reported pair.** It has all the comparison draws that were asked for, and they hold at least `least_distinct` different splits.
 - **Bad input is refused.** `freeze` refuses every roster, list of sizes or list of tiers that breaks the rules on this page or in NOTES.md, and refuses others only with `pilot_too_small`. `limit.distance` fails exactly when it isn't given an assignment with the design's sizes.
@@ -177,7 +178,7 @@ The compiler keeps the thresholds frozen, since callers can only read them and `
 - **Measurements.** The right ones are called constant or redundant, with or without blanks and on both sides of each limit, and they change no trial.
 - **Blanks.** A blank counts as its stratum's mean or the roster's, and gives no warning. With one value in five blank, the known values are still balanced.
 - **Pairs.** Luck reaches a pair's cutoff at most 1% of the time, by the exact binomial distribution. `together` lists each pair once, in the roster's order.
-- **Warnings.** The right units are reported as nearly always or nearly never in a group, with their true shares. `few_assignments` is given only when the splits are few, and carries their number. The right tiers are called idle, and a roomy design gets no warning.
+- **Warnings.** A lower or a higher `nearly_always` changes which units are reported, and each is reported once, in order. `few_assignments` is given only when the splits are few, and carries their number. The right tiers are called idle, and a roomy design gets no warning.
 - **Refusals.** Each refusal gives the right `Problem`, and the right pilots are refused as too small.
 - **Time.** It grows about in step with the roster, as test/large_customers.stet and slow/growth.stet check.
 - **Releasing.** A program that adds this package can be released. slow/release.sh releases each example on this page from a new project, and checks that it prints what's shown. It also tries each of the calls, and a caller with proofs of its own. `stet test` doesn't run it, so run it after changing a claim or an example.

@@ -5,7 +5,7 @@ pub module
 
 import ./inner/blanks
 import ./inner/checks
-import ./inner/cutoffs { Cutoffs, pair_cutoff }
+import ./inner/cutoffs { Cutoffs, group_cutoffs, pair_cutoff, shut_out_cutoff }
 import ./inner/dealer { Dealer, has_sizes }
 import ./inner/limits
 import ./inner/pairs
@@ -170,6 +170,37 @@ pub fn Design.compare(self, seed: u64, comparing: Comparing = Comparing {}) -> C
     some(least) => pairs.misses_no_pair(result.together, result.draws, @ids, least)
       and every pair in result.together { pairs.is_real_pair(pair, result.draws, @ids, least) }
     none => result.together.is_empty()
+  }
+
+  // So are the units that are fixed or shut out, by cutoffs that come from the same share. With two
+  // groups, a unit that's shut out of one is only called fixed in the other.
+  spec fixed_cutoffs = group_cutoffs(result.draws.size, @sizes(), comparing.nearly_always)
+
+  claim every group, cutoff in fixed_cutoffs {
+    if cutoff is some(least) {
+      stuck_units.misses_no_unit(result.warnings, result.draws, @ids, group, least)
+    }
+  }
+
+  claim every warning in result.warnings {
+    if warning is :fixed_unit(id, group, share) {
+      0 <= group < @sizes().size
+        and stuck_units.is_fixed(id, group, share, result.draws, @ids, fixed_cutoffs[group])
+    }
+  }
+
+  claim @sizes().size == 2 or every size in @sizes() {
+    cutoff = shut_out_cutoff(result.draws.size, @sizes(), size, comparing.nearly_always)
+    stuck_units.misses_no_shut_out(result.warnings, result.draws, @sizes(), @ids, size, cutoff)
+  }
+
+  claim every warning in result.warnings {
+    if warning is :shut_out(id, size, share) {
+      cutoff = shut_out_cutoff(result.draws.size, @sizes(), size, comparing.nearly_always)
+      @sizes().size != 2
+        and @sizes().has(size)
+        and stuck_units.is_shut_out(id, size, share, result.draws, @sizes(), @ids, cutoff)
+    }
   }
 
   // Whatever the cutoff is, two units that were never apart can't go unmentioned.

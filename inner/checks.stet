@@ -5,7 +5,10 @@ import ./cutoffs { Cutoffs }
 import ./limits { Limit, crowded_tier, is_crowded }
 import ./pairs { Pair }
 import ./splits { count_splits, few_splits }
-import ./stuck_units { all_get_size, fixed_units, misses_no_unit, shut_out_units }
+import ./stuck_units {
+  all_get_size, fixed_units, is_fixed, is_shut_out, misses_no_shut_out, misses_no_unit,
+  shut_out_units,
+}
 import ./warning { Warning }
 
 pub fn tier_warnings(limits: [Limit], units: Size) -> List<Warning> {
@@ -74,9 +77,25 @@ pub fn unit_warnings(draws: [List<Size>], ids: [Text], cutoffs: Cutoffs) -> List
 
   claim every warning in result { warning is :fixed_unit(_, _, _) | :shut_out(_, _, _) }
 
-  // A unit that never changed groups is named, if its group has a cutoff.
+  // Each warning is of a unit that reaches its cutoff.
+  claim every warning in result {
+    match warning {
+      :fixed_unit(id, group, share) => 0 <= group < cutoffs.sizes.size
+        and is_fixed(id, group, share, draws, ids, cutoffs.fixed[group])
+      :shut_out(id, size, share) => cutoffs.sizes.size != 2 and any each in cutoffs.shut_out {
+        each.0 == size and is_shut_out(id, size, share, draws, cutoffs.sizes, ids, each.1)
+      }
+      else => true
+    }
+  }
+
+  // Each unit that reaches a cutoff is named.
   claim every group, cutoff in cutoffs.fixed {
-    cutoff is none or misses_no_unit(result, draws, ids, group, draws.size)
+    if cutoff is some(least) { misses_no_unit(result, draws, ids, group, least) }
+  }
+
+  claim cutoffs.sizes.size == 2 or every each in cutoffs.shut_out {
+    misses_no_shut_out(result, draws, cutoffs.sizes, ids, each.0, each.1)
   }
 
   // With every cutoff and no warning, each unit got a group of each size.

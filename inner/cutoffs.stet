@@ -25,6 +25,7 @@ pub type Cutoffs {
   claim is_majority(@joined, @draws)
   claim @fixed.size == @sizes.size and every each in @fixed { is_majority(each, @draws) }
   claim every each in @shut_out { is_majority(each.1, @draws) }
+  claim every each in @shut_out { @sizes.has(each.0) }
   claim every size in @sizes {
     any each in @shut_out { each.0 == size }
   }
@@ -32,6 +33,11 @@ pub type Cutoffs {
 // Whether a cutoff, if there is one, is over half of the draws and at most all of them.
 pub spec fn is_majority(count: Size?, draws: Int) -> Bool {
   if count is some(least) { draws / 2 < least <= draws } else { true }
+}
+
+// Whether a cutoff, if there is one, is at least this share of the draws.
+spec fn reaches(count: Size?, draws: Size, share: F64) -> Bool {
+  if count is some(least) { F64(least) / F64(draws) >= share } else { true }
 }
 
 pub fn Cutoffs.new(
@@ -42,6 +48,10 @@ pub fn Cutoffs.new(
 ) -> Cutoffs {
   claim result.draws == draws and result.sizes == sizes
   claim result.joined == pair_cutoff(draws, sizes, strata, nearly_always)
+  claim result.fixed == group_cutoffs(draws, sizes, nearly_always)
+  claim every each in result.shut_out {
+    each.1 == shut_out_cutoff(draws, sizes, each.0, nearly_always)
+  }
 
   Cutoffs {
     draws,
@@ -90,13 +100,16 @@ pub fn pair_cutoff(
   cutoff(draws, chance, all_pairs, nearly_always)
 }
 
-fn group_cutoffs(draws: Size, sizes: [Int], nearly_always: NearlyAlways) -> List<Size?> {
+pub fn group_cutoffs(draws: Size, sizes: [Int], nearly_always: NearlyAlways) -> List<Size?> {
+  claim every each in result { reaches(each, draws, nearly_always) }
+
   units = F64(sizes.sum())
   sizes.map(size => cutoff(draws, F64(size) / units, units * F64(sizes.size), nearly_always))
 }
 
-fn shut_out_cutoff(draws: Size, sizes: [Int], size: Int, nearly_always: NearlyAlways) -> Size? {
+pub fn shut_out_cutoff(draws: Size, sizes: [Int], size: Int, nearly_always: NearlyAlways) -> Size? {
   claim if result is some(least) { least <= draws }
+  claim reaches(result, draws, nearly_always)
 
   units = F64(sizes.sum())
   elsewhere = F64(sizes.filter(other => other != size).sum())

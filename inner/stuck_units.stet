@@ -27,6 +27,23 @@ pub spec fn misses_no_unit(
   }
 }
 
+// Whether some unit has this id and this share of the group, and is in it in at least `cutoff`
+// draws.
+pub spec fn is_fixed(
+  id: Str,
+  group: Int,
+  share: F64,
+  draws: [List<Size>],
+  ids: [Text],
+  cutoff: Size?,
+) -> Bool {
+  cutoff is some(least) and any unit in 0..ids.size {
+    ids[unit] == id
+      and times_in(draws, unit, group) >= least
+      and identical(share, F64(times_in(draws, unit, group)) / F64(draws.size))
+  }
+}
+
 // Returns a warning for each unit that nearly always gets one group, more often than that group's
 // size explains. That can happen to an outlier which only the largest group can absorb.
 pub fn fixed_units(draws: [List<Size>], ids: [Text], cutoffs: Cutoffs) -> List<Warning> {
@@ -35,6 +52,13 @@ pub fn fixed_units(draws: [List<Size>], ids: [Text], cutoffs: Cutoffs) -> List<W
   claim every warning in result { warning is :fixed_unit(_, _, _) }
   claim every group, cutoff in cutoffs.fixed {
     if cutoff is some(least) { misses_no_unit(result, draws, ids, group, least) }
+  }
+
+  claim every warning in result {
+    if warning is :fixed_unit(id, group, share) {
+      0 <= group < cutoffs.sizes.size
+        and is_fixed(id, group, share, draws, ids, cutoffs.fixed[group])
+    }
   }
 
   // Nearly always is more than half the time, so Boyer and Moore's vote finds the only candidate.
@@ -92,6 +116,43 @@ pub spec fn all_get_size(draws: [List<Size>], sizes: [Int], units: Int, size: In
   every unit in 0..units { times_in_size(draws, sizes, unit, size) > 0 }
 }
 
+// Whether `warnings` names every unit that misses the groups of this size in at least `cutoff`
+// draws.
+pub spec fn misses_no_shut_out(
+  warnings: [Warning],
+  draws: [List<Size>],
+  sizes: [Int],
+  ids: [Text],
+  size: Int,
+  cutoff: Size?,
+) -> Bool {
+  every unit, id in ids {
+    if cutoff is some(least) and draws.size - times_in_size(draws, sizes, unit, size) >= least {
+      any warning in warnings {
+        warning is :shut_out(named, its_size, _) and named == id and its_size == size
+      }
+    }
+  }
+}
+
+// Whether some unit has this id and this share of the groups of this size, and misses them in at
+// least `cutoff` draws.
+pub spec fn is_shut_out(
+  id: Str,
+  size: Int,
+  share: F64,
+  draws: [List<Size>],
+  sizes: [Int],
+  ids: [Text],
+  cutoff: Size?,
+) -> Bool {
+  cutoff is some(least) and any unit in 0..ids.size {
+    ids[unit] == id
+      and draws.size - times_in_size(draws, sizes, unit, size) >= least
+      and identical(share, F64(times_in_size(draws, sizes, unit, size)) / F64(draws.size))
+  }
+}
+
 // Returns a warning for each unit that nearly never gets a group of some size, less often than the
 // sizes explain. An outlier that moves between the larger groups isn't fixed, but may have no
 // chance of the smallest. Equal groups are equally likely for any unit, so they count together.
@@ -102,6 +163,18 @@ pub fn shut_out_units(draws: [List<Size>], ids: [Text], cutoffs: Cutoffs) -> Lis
   claim if result.is_empty() {
     every each in cutoffs.shut_out {
       each.1 is none or all_get_size(draws, cutoffs.sizes, ids.size, each.0)
+    }
+  }
+
+  claim every each in cutoffs.shut_out {
+    misses_no_shut_out(result, draws, cutoffs.sizes, ids, each.0, each.1)
+  }
+
+  claim every warning in result {
+    if warning is :shut_out(id, size, share) {
+      any each in cutoffs.shut_out {
+        each.0 == size and is_shut_out(id, size, share, draws, cutoffs.sizes, ids, each.1)
+      }
     }
   }
 
