@@ -178,7 +178,7 @@ The compiler keeps the thresholds frozen, since callers can only read them and `
 - **Measurements.** The right ones are called constant or redundant, with or without blanks and on both sides of each limit, and they change no trial.
 - **Blanks.** A blank counts as its stratum's mean or the roster's, and gives no warning. With one value in five blank, the known values are still balanced.
 - **Pairs.** Luck reaches a pair's cutoff at most 1% of the time, by the exact binomial distribution. `together` lists each pair once, in the roster's order.
-- **Warnings.** A lower or a higher `nearly_always` changes which units are reported, and each is reported once, in order. `few_assignments` is given only when the splits are few, and carries their number. The right tiers are called idle, and a roomy design gets no warning.
+- **Warnings.** A unit's cutoffs match a plain model for shares from 51% to 100%, with or without strata. Each warning about a unit comes once, and in order. `few_assignments` is given only when the splits are few, and carries their number. The right tiers are called idle, and a roomy design gets no warning.
 - **Refusals.** Each refusal gives the right `Problem`, and the right pilots are refused as too small.
 - **Time.** It grows about in step with the roster, as test/large_customers.stet and slow/growth.stet check.
 - **Releasing.** A program that adds this package can be released. slow/release.sh releases each example on this page from a new project, and checks that it prints what's shown. It also tries each of the calls, and a caller with proofs of its own. `stet test` doesn't run it, so run it after changing a claim or an example.

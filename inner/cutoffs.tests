@@ -71,6 +71,70 @@ test "missing a group takes as many draws as being fixed in the only other one" 
   expect shut_out_cutoff(1000, [95, 5], 95, 0.9) == 900
 }
 
+// The 765 and 764 were worked out apart from this code, from Chernoff's bound and a rate of 1%.
+test "a unit's cutoff is the share that's asked for, unless luck needs a higher one" {
+  for count in 501..=1000 {
+    cutoffs = Cutoffs(1000, [70, 15, 15], [], F64(count) / 1000.0)
+    expect cutoffs.fixed == [max(count, 765), count, count]
+    expect cutoffs.shut_out == [(70, count), (15, max(count, 764))]
+  }
+}
+
+// The fewest draws that reach the share, and that luck gives any of `events` events at most at
+// this `rate`, by Chernoff's bound. It shares no code with the package.
+fn plain_cutoff(draws: Size, percent: Int, chance: F64, events: Int, rate: F64) -> Size? {
+  for hits in 1..=draws {
+    share = F64(hits) / F64(draws)
+    if 100 * hits < percent * draws or share <= chance { continue }
+
+    var log_bound = F64(hits) * (chance / share).ln()
+    if hits < draws {
+      log_bound += F64(draws - hits) * ((1.0 - chance) / (1.0 - share)).ln()
+    }
+
+    if log_bound <= (rate / F64(events)).ln() { return hits }
+  }
+
+  none
+}
+
+// The rate is 1%. These two differ only if a bound is just that, when rounding decides.
+fn plain_cutoffs(draws: Size, percent: Int, chance: F64, events: Int) -> List<Size?> {
+  [0.01 - 1e-12, 0.01 + 1e-12].map(rate => plain_cutoff(draws, percent, chance, events, rate))
+}
+
+test "a bound of just 1% can round to either side" {
+  // Each of 400 events has a chance of 1 in 40,000.
+  expect plain_cutoffs(2, 51, 0.005, 400) == [none, 2]
+  expect group_cutoffs(2, [199, 1], 0.51) == [none, none]
+}
+
+type Draws = Int where 0 <= it <= 2000
+type Percent = Int where 51 <= it <= 100
+type GroupSize = Int where 1 <= it <= 200
+type Sizes = List<GroupSize> where 2 <= it.size <= 5
+
+test "a unit's cutoffs agree with a plain model, whatever the share, sizes and strata" (
+  draws: Draws,
+  percent: Percent,
+  drawn: Sizes,
+  has_strata: Bool,
+) {
+  sizes = drawn.map(size => Int(size))
+  units = sizes.sum()
+  strata = equal_strata(if has_strata { units } else { 1 }, units)
+  cutoffs = Cutoffs(draws, sizes, strata, F64(percent) / 100.0)
+  for group, size in sizes {
+    chance = F64(size) / F64(units)
+    expect plain_cutoffs(draws, percent, chance, units * sizes.size).has(cutoffs.fixed[group])
+  }
+
+  for (size, cutoff) in cutoffs.shut_out {
+    elsewhere = F64(units - size * sizes.count(other => other == size)) / F64(units)
+    expect plain_cutoffs(draws, percent, elsewhere, units * Set.of(sizes).size).has(cutoff)
+  }
+}
+
 fn can_judge(draws: Size, sizes: [Int], least_distinct: Size) -> Bool {
   Cutoffs(draws, sizes, [], 0.9).can_judge(least_distinct)
 }
