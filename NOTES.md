@@ -15,6 +15,7 @@
 12. Seeds that I've published replay the same trial, in later versions too.
 13. Every blank is listed, exactly once, and nothing else is.
 14. Each of README.md's examples can be released from a new project, with no proofs of its own.
+15. A unit is reported as fixed or shut out by the `nearly_always` that I gave, with the allowance for luck that's under Warnings below.
 
 ## Other rules
 ### What's refused
